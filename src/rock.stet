@@ -11,7 +11,7 @@ pub type Width = Int where 1 <= it <= full_width
 
 // Where a crack lies, which never changes.
 pub data Course { from: Junction, turn: Turn, to: Junction }
-  where from < to, lattice.neighbor(from, turn) == some(to)
+  where from < to, from < first_spring, lattice.neighbor(from, turn) == some(to)
 
 pub data Crack { course: Course, width: Width }
 
