@@ -1,15 +1,6 @@
 import ./geology { HillNumber }
 import ./rock { Width, full_width }
-
-// Returns a hill's cracks with these widths, which repeat if there are too few.
-fn worn_rock(hill: HillNumber, widths: [Width]) -> Rock {
-  var cracks = geology.fresh_rock(hill).cracks
-  if not widths.is_empty() {
-    for at in 0..cracks.size { cracks[at].width = widths[at % widths.size] }
-  }
-
-  Rock.new(cracks)
-}
+import ./samples { even_rock, worn_rock }
 
 fn water_leaving(flow: Flow, junction: Int) -> Int {
   flow.streams.filter(stream => stream.course.from == junction).sum(stream => stream.water)
@@ -21,7 +12,7 @@ test "any widths give a flow, and all the rain comes out" (hill: HillNumber, wid
 }
 
 test "an even hill sends as much water west as east" {
-  flow = through(Rock.new(geology.all_courses().map(course => Crack { course, width: 2 })))
+  flow = through(even_rock(2))
 
   // Rounding to whole units can move a little.
   expect (flow.at_spring(:west) - flow.at_spring(:east)).abs() <= 10
@@ -51,7 +42,7 @@ test "a widened crack never loses its share of a junction" (
 }
 
 test "a widened route feeds its spring and starves the others" {
-  var even = Rock.new(geology.all_courses().map(course => Crack { course, width: 2 }))
+  var even = even_rock(2)
   before = through(even)
   var route = List<Size>(), junction: lattice.Junction = 2
   for turn in [lattice.Turn.left, :left, :left, :left, :left, :left, :down, :down] {

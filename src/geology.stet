@@ -1,11 +1,15 @@
 // Makes the untouched rock of each hill. A hill's number always gives the same cracks.
 import random { Rng }
-import ./lattice { Junction, Turn, first_spring }
+import ./lattice { Spring, Turn, first_spring }
 import ./rock { Course, Crack, Rock, Width }
+import ./survey { Survey }
 
 pub type HillNumber = Int where it >= 1
 
 const widest_fresh_crack = 3
+
+// With fewer, a spring would need nearly every drop that could reach it.
+const min_sinkholes_per_spring = 4
 
 table chance_of_closing(turn: Turn) -> F64 {
   :down           => 0.7
@@ -14,7 +18,14 @@ table chance_of_closing(turn: Turn) -> F64 {
 
 pub fn fresh_rock(hill: HillNumber) -> Rock {
   var rng = random.new(hill)
-  random_rock(edit rng)
+  loop {
+    candidate = random_rock(edit rng)
+    if is_fair(candidate) { return candidate }
+  }
+}
+
+fn is_fair(rock: Rock) -> Bool {
+  Spring.all.all(spring => Survey(rock, spring).routes().size >= min_sinkholes_per_spring)
 }
 
 pub fn all_courses() -> List<Course> {

@@ -19,3 +19,7 @@ test "each crack is found from its junction" (hill: HillNumber) {
     expect fresh.exit(crack.course.from, crack.course.turn) == at
   }
 }
+
+test "most of the rain can reach each spring" (hill: HillNumber, spring: Spring) {
+  expect Survey(fresh_rock(hill), spring).routes().size >= 4
+}
