@@ -1,0 +1,98 @@
+// One round: the player's drop and its rivals fall through the same rock at the same time.
+import ./drop { Acid, Drop, Percent }
+import ./flow
+import ./lattice { Sinkhole, Spring, Turn }
+import ./rival
+import ./rock { Rock, never_narrows, total_width }
+
+// A rival at a junction looks for its turn only this often, which is the player's chance to pass.
+const rival_reaction_ticks = 10
+
+pub type Race {
+  pub readonly rock: Rock,
+  // The flow as the round began. Widening changes it only for later rounds.
+  currents: List<Percent>,
+  // The player's is first.
+  pub readonly drops: List<Drop>,
+  // The springs whose own drops have reached them, earliest first.
+  pub readonly finishers: List<Spring> = [],
+  beat: Size = 0,
+}
+  claim every method { never_narrows((old self).rock, @rock) }
+
+  // All the widening in a round is paid for with acid, and no drop gains any on the way down.
+  claim every method {
+    total_width(@rock) - total_width((old self).rock) == acid_left(old self) - acid_left(self)
+  }
+
+  claim every method {
+    @drops.size == (old self).drops.size
+      and every at in 0..@drops.size { @drops[at].acid <= (old self).drops[at].acid }
+  }
+
+spec fn acid_left(race: Race) -> Int { race.drops.sum(drop => drop.acid) }
+
+// `place` is where the drop came in the last round, counting from 0. It's none in the first round,
+// or if it came out of the wrong spring.
+pub table acid_for(is_player: Bool, place: Size?) -> Acid {
+  true  | some(0) => 7
+  true  | some(1) => 6
+  true  | _       => 5
+  false | some(0) => 5
+  false | some(1) => 4
+  false | _       => 3
+}
+
+pub fn Race.new(
+  take rock: Rock,
+  goal: Spring,
+  sinkhole: Sinkhole,
+  last_finishers: [Spring],
+) -> Race {
+  claim result.rock == old rock
+
+  var drops: List<Drop> = [Drop(goal, sinkhole, acid_for(true, last_finishers.find(goal)))]
+  for spring in Spring.all {
+    if spring == goal { continue }
+    acid = acid_for(false, last_finishers.find(spring))
+    drops.push(Drop(spring, rival.choose_sinkhole(rock, spring), acid))
+  }
+
+  currents = flow.through(rock).streams.map(stream => Percent(stream.water * 100 / flow.all_rain))
+  Race { rock, currents, drops }
+}
+
+pub fn Race.player(self) -> read Drop { @drops[0] }
+
+pub fn Race.is_over(self) -> Bool { @drops.all(drop => drop.outlet() is not none) }
+
+pub fn Race.steer(edit self, turn: Turn) -> Bool { @drops[0].steer(@rock, turn) }
+
+pub fn Race.dissolve(edit self) { @drops[0].dissolve(edit @rock) }
+
+// The player moves first, and so wins a dead heat.
+pub fn Race.tick(edit self) {
+  @beat = (@beat + 1) % rival_reaction_ticks
+  for at in 0..@drops.size {
+    if at > 0 { @play_rival(at) }
+    @move_drop(at)
+  }
+}
+
+fn Race.play_rival(edit self, at: Size) {
+  edit drop = @drops[at]
+  if @beat == 0 and drop.is_at_junction() and rival.choose_turn(@rock, drop) is some(turn) {
+    _ = drop.steer(@rock, turn)
+  }
+
+  if rival.wants_to_dissolve(@rock, drop) {
+    drop.dissolve(edit @rock) catch _ { panic("a rival only dissolves where it can") }
+  }
+}
+
+fn Race.move_drop(edit self, at: Size) {
+  edit drop = @drops[at]
+  if drop.outlet() is not none { return }
+  drop.fall(@rock, @currents)
+  if drop.outlet() == some(drop.goal) { @finishers.push(drop.goal) }
+}
