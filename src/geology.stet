@@ -1,5 +1,6 @@
 // Makes the untouched rock of each hill. A hill's number always gives the same cracks.
 import random { Rng }
+import ./flow
 import ./lattice { Spring, Turn, first_spring }
 import ./rock { Course, Crack, Rock, Width }
 import ./survey { Survey }
@@ -10,6 +11,9 @@ const widest_fresh_crack = 3
 
 // With fewer, a spring would need nearly every drop that could reach it.
 const min_sinkholes_per_spring = 4
+
+// No spring starts so far ahead that the others can't catch it.
+const min_water_per_spring = flow.all_rain * 28 / 100
 
 table chance_of_closing(turn: Turn) -> F64 {
   :down           => 0.7
@@ -25,7 +29,11 @@ pub fn fresh_rock(hill: HillNumber) -> Rock {
 }
 
 fn is_fair(rock: Rock) -> Bool {
-  Spring.all.all(spring => Survey(rock, spring).routes().size >= min_sinkholes_per_spring)
+  water = flow.through(rock)
+  Spring.all.all(spring => {
+    water.at_spring(spring) >= min_water_per_spring
+      and Survey(rock, spring).routes().size >= min_sinkholes_per_spring
+  })
 }
 
 pub fn all_courses() -> List<Course> {

@@ -1,0 +1,92 @@
+// A season of rounds on one hill, and how it ends.
+import ./drop { Acid }
+import ./flow { Flow, all_rain }
+import ./geology { HillNumber }
+import ./lattice { Sinkhole, Spring, Turn }
+import ./race { Race }
+import ./rock { Rock, never_narrows }
+import ./survey { Survey }
+
+pub const season_rounds = 16
+
+type Rounds = Int where 0 <= it <= season_rounds
+
+pub type Game {
+  pub readonly hill: HillNumber,
+  pub readonly spring: Spring,
+  pub readonly rounds_played: Rounds = 0,
+  // The rock as the last round left it.
+  settled: Rock,
+  pub readonly last_finishers: List<Spring> = [],
+  pub readonly race: Race? = none,
+}
+  claim every method { never_narrows((old self).rock(), @rock()) }
+
+pub type Outcome = won | lost_to(Spring) | rains_ended
+
+pub fn Game.new(hill: HillNumber, spring: Spring) -> Game {
+  Game { hill, spring, settled: geology.fresh_rock(hill) }
+}
+
+// Returns the rock as it is now, even partway through a round.
+pub fn Game.rock(self) -> read Rock {
+  if @race is some(current) { current.rock } else { @settled }
+}
+
+pub fn Game.flow(self) -> Flow { flow.through(@settled) }
+
+pub fn Game.next_acid(self) -> Acid { race.acid_for(true, @last_finishers.find(@spring)) }
+
+fn is_running(rock: Rock, spring: Spring) -> Bool {
+  flow.through(rock).at_spring(spring) > all_rain / 2 and Survey(rock, spring).has_cave()
+}
+
+// Returns none while there's more to play.
+pub fn Game.outcome(self) -> Outcome? {
+  // The player wins just when their spring has most of the water, and a cave.
+  claim (result == some(:won))
+    == (@race is none
+      and 2 * @flow().at_spring(@spring) > all_rain
+      and Survey(@settled, @spring).has_cave())
+
+  // Nobody loses to their own spring, or to one that has less than half of the water.
+  claim if result is some(:lost_to(winner)) {
+    winner != @spring and 2 * @flow().at_spring(winner) > all_rain
+  }
+
+  if @race is not none { return none }
+  if is_running(@settled, @spring) { return :won }
+  for spring in Spring.all {
+    if is_running(@settled, spring) { return :lost_to(spring) }
+  }
+
+  if @rounds_played == season_rounds { :rains_ended } else { none }
+}
+
+pub fn Game.start_round(edit self, sinkhole: Sinkhole) {
+  require @race is none, @outcome() is none
+
+  @race = Race(@settled, @spring, sinkhole, @last_finishers)
+}
+
+// Returns false if there's no such turn to take.
+pub fn Game.steer(edit self, turn: Turn) -> Bool {
+  edit current = @race else return false
+  current.steer(turn)
+}
+
+pub fn Game.dissolve(edit self) {
+  edit current = @race else fail drop.Refusal.not_in_a_crack
+  current.dissolve()
+}
+
+pub fn Game.tick(edit self) {
+  edit current = @race else return
+  current.tick()
+  if current.is_over() {
+    @settled = current.rock
+    @last_finishers = current.finishers
+    @rounds_played += 1
+    @race = none
+  }
+}
