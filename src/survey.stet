@@ -41,9 +41,11 @@ pub fn Survey.leads_to_spring(self, junction: Junction) -> Bool { @ways[junction
 // Returns the cracks on the best way down from a junction. It's empty if there's no way.
 pub fn Survey.cracks_from(self, junction: Junction) -> List<Size> {
   var cracks = List<Size>(), here = junction
-  while @ways[here] is some(way) and way.first_crack is some(at) {
-    cracks.push(at)
-    here = @rock.cracks[at].course.to
+  for at, crack in @rock.cracks {
+    if @ways[here] is some(way) and way.first_crack == some(at) {
+      cracks.push(at)
+      here = crack.course.to
+    }
   }
 
   cracks
