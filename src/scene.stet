@@ -1,0 +1,120 @@
+// Draws the game over the picture of the hill: sinkholes, springs, drops and the turns ahead.
+import extra/tui { Frame, Style }
+import ./app { App }
+import ./dots { Point }
+import ./drop { Drop, crack_length }
+import ./flow { all_rain }
+import ./game { Game }
+import ./lattice { Sinkhole, Spring, Turn, sinkhole_count }
+import ./palette { chalk, night }
+import ./picture { Layout }
+import ./race { Race }
+import ./rock { Rock, cave_width }
+import ./survey { Survey }
+
+const spring_rows = 2
+const gauge_cells = 10
+
+table arrow(turn: Turn) -> Str {
+  :left  => "←"
+  :down  => "↓"
+  :right => "→"
+}
+
+pub fn draw(edit frame: Frame, app: App) {
+  game = app.game
+  layout = Layout(game.hill, frame.columns, max(frame.rows - spring_rows, 0))
+  is_aiming = app.stage() is :choosing_sinkhole
+  route = if is_aiming {
+    Survey(game.rock(), game.spring).cracks_from(app.sinkhole)
+  } else {
+    List<Size>()
+  }
+
+  frame.put_frame(0, 0, picture.draw_hill(layout, game.rock(), game.flow(), game.spring, route))
+  draw_sinkholes(edit frame, layout, if is_aiming { app.sinkhole } else { none })
+  draw_tight_places(edit frame, layout, game.rock(), route)
+  for spring in Spring.all { draw_spring(edit frame, layout, game, spring) }
+  if game.race is some(race) { draw_race(edit frame, layout, race) }
+}
+
+fn put_centered(edit frame: Frame, cell: (Int, Int), text: Str, style: Style) {
+  frame.put(cell.0 - text.char_count() / 2, cell.1, text, style)
+}
+
+fn draw_sinkholes(edit frame: Frame, layout: Layout, chosen: Sinkhole?) {
+  for sinkhole in 0..sinkhole_count {
+    above = (layout.point(sinkhole).cell().0, 0)
+    if chosen == some(sinkhole) {
+      draw_player(edit frame, above)
+    } else {
+      put_centered(edit frame, above, "'▽'", palette.faint.style())
+    }
+  }
+}
+
+fn draw_player(edit frame: Frame, cell: (Int, Int)) {
+  put_centered(edit frame, cell, "(●)", night.style(palette.own_water, bold: true))
+}
+
+fn draw_tight_places(edit frame: Frame, layout: Layout, rock: Rock, route: [Size]) {
+  for at in route {
+    crack = rock.cracks[at]
+    if crack.width < cave_width {
+      put_centered(
+        edit frame,
+        layout.along(crack.course, 0.5).cell(),
+        "{crack.width}",
+        chalk.style(bold: true),
+      )
+    }
+  }
+}
+
+fn draw_spring(edit frame: Frame, layout: Layout, game: Game, spring: Spring) {
+  tint = palette.of_spring(spring, game.spring)
+  column = layout.point(spring.junction).cell().0
+  water = game.flow().at_spring(spring)
+  waves = "≈".repeat(water * gauge_cells / all_rain / 2)
+  name = if spring == game.spring { "[{spring.title}]" } else { "{spring.title}" }
+  put_centered(edit frame, (column, layout.rows), "{waves} {name} {waves}", tint.style(bold: true))
+
+  // Rounding up makes it read over 50% just when the spring has more than half.
+  percent = (water * 100).ceil_div(all_rain)
+  cave = match Survey(game.rock(), spring).best_route()?.acid_needed {
+    some(0) => Text("cave open")
+    some(acid) => "{acid} to dig"
+    none => "cut off"
+  }
+
+  put_centered(edit frame, (column, layout.rows + 1), "{percent}% · {cave}", tint.style())
+}
+
+fn position(layout: Layout, rock: Rock, drop: Drop) -> Point {
+  at = drop.crack() else return layout.point(drop.junction)
+  layout.along(rock.cracks[at].course, F64(drop.progress) / F64(crack_length))
+}
+
+fn draw_race(edit frame: Frame, layout: Layout, race: Race) {
+  player = race.player()
+  survey = Survey(race.rock, player.goal)
+  ahead = survey.cracks_from(player.junction)
+  draw_tight_places(edit frame, layout, race.rock, ahead[min(1, ahead.size)..])
+  for rival in race.drops[1..] {
+    style = night.style(palette.of_spring(rival.goal, player.goal))
+    put_centered(edit frame, position(layout, race.rock, rival).cell(), "●", style)
+  }
+
+  for turn in Turn.all {
+    at = race.rock.exit(player.junction, turn) else continue
+    crack = race.rock.cracks[at]
+    is_astray = not survey.leads_to_spring(crack.course.to)
+    is_suggested = ahead.first() == some(at)
+    tint = if is_astray { palette.alarm } else if is_suggested { chalk } else { palette.faint }
+    style = Style { ..tint.style(bold: is_suggested), reverse: player.next_turn == some(turn) }
+    sign = if is_astray { "{arrow(turn)}×" } else { "{arrow(turn)}{crack.width}" }
+    put_centered(edit frame, layout.along(crack.course, 0.7).cell(), sign, style)
+  }
+
+  draw_player(edit frame, position(layout, race.rock, player).cell())
+}
