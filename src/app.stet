@@ -14,6 +14,7 @@ pub type App {
   // Why the last key did nothing.
   pub readonly notice: Text = "",
   pub readonly is_paused: Bool = false,
+  pub readonly save_problem: Text? = none,
   is_choosing_spring: Bool = false,
 }
 
@@ -22,6 +23,8 @@ pub type Stage = choosing_spring | choosing_sinkhole | racing | over(Outcome)
 pub fn App.new(hill: HillNumber) -> App {
   App { game: Game(hill, :middle), is_choosing_spring: true }
 }
+
+pub fn App.resume(take game: Game) -> App { App { game } }
 
 pub fn App.stage(self) -> Stage {
   if @is_choosing_spring { return :choosing_spring }
@@ -72,5 +75,7 @@ pub fn App.tick(edit self) {
   is_out = @game.race is some(race) and race.player().outlet() is not none
   for _ in 0..(if is_out { fast_forward } else { 1 }) { @game.tick() }
 }
+
+pub fn App.set_save_problem(edit self, take problem: Text?) { @save_problem = problem }
 
 pub fn App.toggle_pause(edit self) { @is_paused = not @is_paused }

@@ -63,3 +63,14 @@ pub fn played_out(hill: HillNumber, spring: Spring, bot: Bot) -> Game {
   while game.outcome() is none { play_round(edit game, bot) }
   game
 }
+
+// Returns a game on hill 1 that will be won at the next tick.
+pub fn about_to_win() -> Game {
+  var game = Game(1, :middle)
+  loop {
+    if game.race is none { game.start_round(choose_sinkhole(game, :quick)) }
+    before = copy game
+    play_tick(edit game, :quick, 0)
+    if game.outcome() == :won { return before }
+  }
+}

@@ -1,4 +1,5 @@
 // One raindrop on its way down. The player's drop and its rivals follow the same rules.
+import json { Json }
 import ./lattice { Junction, Sinkhole, Spring, Turn }
 import ./rock { Rock, Width, full_width, never_narrows, total_width }
 
@@ -17,11 +18,13 @@ pub type Drop {
   pub readonly acid: Acid,
   // The junction that it's at, or is falling toward.
   pub readonly junction: Junction,
-  // The cracks that it has entered. It's still in the last one.
-  pub readonly trail: List<Size> = [],
+  // The crack that it's in, which is none until it leaves the sinkhole.
+  pub readonly crack: Size? = none,
   pub readonly progress: Progress = crack_length,
   pub readonly next_turn: Turn? = none,
 }
+
+pub Drop is Json
 
 pub type Refusal = no_acid | not_in_a_crack | wide_open
 
@@ -29,7 +32,12 @@ pub fn Drop.new(goal: Spring, sinkhole: Sinkhole, acid: Acid) -> Drop {
   Drop { goal, acid, junction: sinkhole }
 }
 
-pub fn Drop.crack(self) -> Size? { @trail.last() }
+// Returns whether a drop that was read from a file is somewhere in this rock.
+pub fn Drop.fits(self, rock: Rock) -> Bool {
+  if @next_turn is some(turn) and rock.exit(@junction, turn) is none { return false }
+  at = @crack else return @is_at_junction()
+  rock.cracks.get(at) is some(crack) and crack.course.to == @junction
+}
 
 pub fn Drop.is_at_junction(self) -> Bool { @progress == crack_length }
 
@@ -54,15 +62,15 @@ pub fn Drop.dissolve(edit self, edit rock: Rock) {
 
   // It touches no crack but its own.
   claim every at in 0..rock.cracks.size {
-    @crack() == some(at) or rock.cracks[at].width == (old rock).cracks[at].width
+    @crack == some(at) or rock.cracks[at].width == (old rock).cracks[at].width
   }
 
   // Acid always works on a tight place underground.
-  claim if old @acid > 0 and @outlet() is none and @crack() is some(at) {
+  claim if old @acid > 0 and @outlet() is none and @crack is some(at) {
     succeeds == ((old rock).cracks[at].width < full_width)
   }
 
-  at = @crack() else fail Refusal.not_in_a_crack
+  at = @crack else fail Refusal.not_in_a_crack
   if @outlet() is not none { fail Refusal.not_in_a_crack }
   if @acid == 0 { fail Refusal.no_acid }
   if rock.cracks[at].width == full_width { fail Refusal.wide_open }
@@ -76,13 +84,13 @@ pub fn Drop.fall(edit self, rock: Rock, currents: [Percent]) {
   if @is_at_junction() {
     turn = @next_turn else return
     entered = rock.exit(@junction, turn) else panic("a drop is only steered into a crack")
-    @trail.push(entered)
+    @crack = entered
     @junction = rock.cracks[entered].course.to
     @progress = 0
     @next_turn = none
   }
 
-  at = @crack() else panic("a drop that's between junctions is in a crack")
+  at = @crack else panic("a drop that's between junctions is in a crack")
   @progress = min(@progress + speed(rock.cracks[at].width, currents[at]), crack_length)
 }
 

@@ -45,7 +45,7 @@ test "acid widens a crack a unit at a time, until it runs out" {
   _ = drop.descend(even, :down)
   for _ in 0..3 { drop.dissolve(edit even) }
   expect drop.dissolve(edit even) fails :no_acid
-  expect even.cracks[drop.trail[0]].width == 5
+  expect drop.crack is some(at) and even.cracks[at].width == 5
 }
 
 test "no acid is spent above ground, in a full crack or past the spring" {

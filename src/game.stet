@@ -1,4 +1,5 @@
 // A season of rounds on one hill, and how it ends.
+import json { Json }
 import ./drop { Acid }
 import ./flow { Flow, all_rain }
 import ./geology { HillNumber }
@@ -22,10 +23,22 @@ pub type Game {
 }
   claim every method { never_narrows((old self).rock(), @rock()) }
 
+pub Game is Json { is_saved = true }
+
 pub type Outcome = won | lost_to(Spring) | rains_ended
 
 pub fn Game.new(hill: HillNumber, spring: Spring) -> Game {
   Game { hill, spring, settled: geology.fresh_rock(hill) }
+}
+
+// Returns whether a game that was read from a file can be played on.
+pub fn Game.is_consistent(self) -> Bool {
+  if Spring.all.any(spring => Survey(@settled, spring).routes().is_empty()) { return false }
+  current = @race else return true
+  @rounds_played < season_rounds
+    and current.is_consistent()
+    and current.player().goal == @spring
+    and current.rock.cracks.map(crack => crack.course) == @settled.cracks.map(crack => crack.course)
 }
 
 // Returns the rock as it is now, even partway through a round.

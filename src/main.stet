@@ -1,25 +1,59 @@
-// limestone
+// limestone [--hill N] [--folder DIR]
 //
-// Shows a screen on the terminal until the user quits.
+// Runs the game on the terminal, and saves it after each round and on the way out.
 import cli
 import io
 import screen_io { ScreenIo }
 import terminal
 import extra/term_ui as ui
 import ./app { App }
+import ./game { Game }
+import ./geology { HillNumber }
+import ./saves { Saves }
 import ./view
 
 // Race raindrops down the cracks in a hill, until your route becomes a cave.
-data Options is cli.Cli {}
+data Options {
+  hill: HillNumber?,  // the hill to play (default: the highest one saved, or 1)
+  folder: cli.File?,  // where games are saved (default: caves)
+}
+
+Options is cli.Cli { hill as "--hill N", folder as "--folder DIR" }
 
 // How long the program has to finish after a signal such as SIGTERM.
 const time_to_stop = 5s
+const save_interval = 250ms
+
+// `saved` is the game that this hill's file holds.
+type State { app: App, saved: Game? }
+
+fn open_hill(saves: Saves, hill: HillNumber) -> State {
+  saved = saves.load(hill)
+  State { app: if saved is some(game) { App.resume(game) } else { App(hill) }, saved }
+}
+
+fn State.save(edit self, saves: Saves) {
+  if @app.stage() is :choosing_spring or @saved == some(@app.game) { return }
+  saves.save(@app.game)
+  @saved = @app.game
+  @app.set_save_problem(none)
+}
+
+// Play goes on after a failure, and the save is tried again.
+fn autosave(edit state: State, saves: Saves) {
+  is_due = state.app.game.rounds_played > (state.saved?.rounds_played else 0)
+  if is_due and ui.every("save", save_interval) {
+    state.save(saves) catch e { state.app.set_save_problem("{e}") }
+  }
+}
 
 // Takes over the terminal, runs the view until it ends, and then puts the terminal back.
-fn run_on_screen(edit app: App) -> ui.Ending {
+fn run_on_screen(edit state: State, saves: Saves) -> ui.Ending {
+  options = ui.Options { uses_mouse: false }
   (ending, received) = terminal.full_screen(time_to_stop, screen => with ScreenIo = screen.io() {
-    ui.run(edit app, (edit draft, edit provider) => with ui.View = edit provider {
-      view.show(edit draft)
+    ui.run(edit state, options, (edit draft, edit provider) => with ui.View = edit provider {
+      view.show(edit draft.app)
+      autosave(edit draft, saves)
     })
   })
 
@@ -28,16 +62,24 @@ fn run_on_screen(edit app: App) -> ui.Ending {
   ending
 }
 
-fn main() -> u8 {
-  _ = cli.read<Options>("limestone") catch e { return cli.report(e) }
-  var app = App(1)
-  ending = run_on_screen(edit app) catch e {
-    return io.report(1, "limestone: can't use the terminal: {e}")
+fn play(options: Options) -> u8 {
+  saves = Saves.open(options.folder?.path() else "caves")
+  var state = open_hill(saves, options.hill else saves.last_hill() else 1)
+  ending: ui.Ending? = run_on_screen(edit state, saves) catch e {
+    Log.line("limestone: can't use the terminal: {e}")
+    none
   }
 
-  // Save the user's work however it ended, but act on what they chose only after a quit.
+  // The game is saved even if the terminal went away.
+  state.save(saves) catch e { return io.report(1, "limestone: can't save the game: {e}") }
   match ending {
-    :quit => 0
-    :interrupted => 130  // as a shell reports Ctrl-C
+    some(:quit) => 0
+    some(:interrupted) => 130  // as a shell reports Ctrl-C
+    none => 1
   }
+}
+
+fn main() -> u8 {
+  options = cli.read<Options>("limestone") catch e { return cli.report(e) }
+  play(options) catch e { io.report(1, "limestone: {e}") }
 }

@@ -1,38 +1,135 @@
-// These tests run the real main on a fake terminal. Time is simulated, so waiting takes no time.
-import sockets { FakeSignals }
-import system { FakeEnv, FakeLog, FakeStdin, FakeStdout }
-import unix { FakeTerminal }
+// These tests run the real main on a simulated machine, where waiting takes no time.
+import json
+import extra/tui
+import server/scenarios {
+  HostProcess, becomes_true, read_file, run_command, set_disk_fault, start_command, write_file,
+}
+import ./bots
 
-with Env = FakeEnv.new(),
-  Log = FakeLog.new(),
-  Signals = FakeSignals.new(),
-  Stdin = FakeStdin { input: [], stays_open: true },
-  Stdout, Console = FakeStdout.new(),
-  Terminal = FakeTerminal.new()
+const first_file = "caves/hill-1.json"
 
-test "q quits, and the terminal is put back" {
-  // If the q were lost, the program would rightly keep running.
-  run_as_written()
-  Stdin.after(1s, "\r")
-  Stdin.after(2s, "q")
-  expect main() == 0 and Terminal.mode is :normal
-  expect Stdout.out.contains("Limestone")
+fn on_machine(scene: fn()) { scenarios.run(main, autostart: false, scene) }
+
+fn screen_text(process: HostProcess) -> Text {
+  var pane = tui.Pane.new(80, 24, 0)
+  _ = pane.push(process.terminal_output().bytes)
+  pane.frame(0).text()
 }
 
-test "Ctrl-C isn't a success" {
-  run_as_written()
-  Stdin.after(1s, "\x03")
-  expect main() == 130
+fn press(process: HostProcess, keys: Str, expected: Str) {
+  process.type_text(keys)
+  expect becomes_true(1s, () => screen_text(process).contains(expected))
 }
 
-test "the terminal is put back after SIGTERM" {
-  run_as_written()  // If the signal were lost, the program would rightly keep running.
-  Signals.after(1s, :term)
-  _ = main()
-  expect Terminal.mode is :normal and Signals.exit_signal == :term
+fn launch(expected: Str, arguments: Str = "") -> HostProcess {
+  process = start_command(arguments, has_terminal: true)
+  expect becomes_true(1s, () => screen_text(process).contains(expected))
+  process
 }
 
-test "it says so if there's no terminal" {
-  Terminal.attached = false
-  expect main() == 1 and Log.lines.any(line => line.contains("can't use the terminal"))
+fn quit(process: HostProcess) {
+  process.type_text("q")
+  expect process.wait_for_exit(1s) == 0
+}
+
+fn saved_game() -> Game {
+  json.decode_saved<Game>(read_file(first_file) else panic("nothing is saved"))
+}
+
+test "q quits and puts the terminal back, and nothing is saved before a spring is chosen"
+    with scenarios {
+  on_machine(() => {
+    process = launch("Which spring")
+    quit(process)
+    expect not screen_text(process).contains("Limestone") and read_file(first_file) is none
+  })
+}
+
+test "Ctrl-C isn't a success, but the game is saved" with scenarios {
+  on_machine(() => {
+    process = launch("Which spring")
+    process.type_text("a\r\x03")
+    expect process.wait_for_exit(1s) == 130 and saved_game().spring == :west
+  })
+}
+
+test "after SIGTERM the terminal is put back, and the race carries on where it was" with scenarios {
+  on_machine(() => {
+    process = launch("Which spring")
+    press(process, "\r\rasd", "This crack is 3 wide")
+    press(process, "  ", "This crack is 5 wide")
+    process.signal(:term)
+    expect process.wait_for_exit(1s) == 143 and not screen_text(process).contains("Limestone")
+    quit(launch("Acid ●●●····  This crack is 5 wide"))
+  })
+}
+
+test "it says so if there's no terminal" with scenarios {
+  on_machine(() => {
+    ended = run_command("")
+    expect ended.exit_code == 1 and ended.stderr.contains("can't use the terminal")
+  })
+}
+
+test "it carries on with the highest hill in the folder" with scenarios {
+  on_machine(() => {
+    for hill in [10, 9] {
+      process = launch("Hill {hill}", "--hill {hill} --folder mine")
+      press(process, "\r", "You carry")
+      quit(process)
+    }
+
+    quit(launch("Hill 10", "--folder mine"))
+    expect run_command("--hill 0").exit_code == 2
+  })
+}
+
+test "two games can't share a folder" with scenarios {
+  on_machine(() => {
+    first = launch("Which spring")
+    second = run_command("")
+    expect second.exit_code == 1 and second.stderr.contains("another game")
+    quit(first)
+  })
+}
+
+test "a damaged game is refused, and left as it is" with scenarios {
+  (good, bad) = each(
+    (`"width":2`, `"width":0`),
+    (`"from":0`, `"from":1`),
+    (`"hill":1`, `"hill":2`),
+    (`"acid":0`, `"acid":99`),
+    (`"crack":`, `"crack":9`),
+    ("]", ""),
+  )
+  damaged = json.encode(bots.about_to_win()).replace(good, bad)
+  on_machine(() => {
+    write_file(first_file, damaged)
+    ended = run_command("")
+    expect ended.exit_code == 1 and ended.stderr.contains("hill-1.json is damaged")
+    expect read_file(first_file) == damaged
+  })
+}
+
+test "the final cave survives a power cut" with scenarios {
+  on_machine(() => {
+    write_file(first_file, json.encode(bots.about_to_win()))
+    _ = launch("Mill Rising runs!")
+    scenarios.wait(1s)
+    scenarios.power_loss()
+    expect saved_game().outcome() == :won
+  })
+}
+
+test "a save that fails is reported, and tried again" with scenarios {
+  on_machine(() => {
+    write_file(first_file, json.encode(bots.about_to_win()))
+    set_disk_fault(:full)
+    process = launch("Not saved")
+    expect saved_game().outcome() is none
+    set_disk_fault(:ok)
+    expect becomes_true(1s, () => not screen_text(process).contains("Not saved"))
+    expect saved_game().outcome() == :won
+    quit(process)
+  })
 }

@@ -1,4 +1,5 @@
 // One round: the player's drop and its rivals fall through the same rock at the same time.
+import json { Json }
 import ./drop { Acid, Drop, Percent }
 import ./flow
 import ./lattice { Sinkhole, Spring, Turn }
@@ -30,6 +31,8 @@ pub type Race {
       and every at in 0..@drops.size { @drops[at].acid <= (old self).drops[at].acid }
   }
 
+pub Race is Json
+
 spec fn acid_left(race: Race) -> Int { race.drops.sum(drop => drop.acid) }
 
 // `place` is where the drop came in the last round, counting from 0. It's none in the first round,
@@ -60,6 +63,13 @@ pub fn Race.new(
 
   currents = flow.through(rock).streams.map(stream => Percent(stream.water * 100 / flow.all_rain))
   Race { rock, currents, drops }
+}
+
+// Returns whether a race that was read from a file can be played on.
+pub fn Race.is_consistent(self) -> Bool {
+  @currents.size == @rock.cracks.size
+    and @drops.size == Spring.all.size
+    and @drops.all(drop => drop.fits(@rock))
 }
 
 pub fn Race.player(self) -> read Drop { @drops[0] }

@@ -21,7 +21,7 @@ pub fn choose_turn(rock: Rock, drop: Drop) -> Turn? {
 
 // A rival saves enough acid to bring the cracks ahead up to this one's width.
 pub fn wants_to_dissolve(rock: Rock, drop: Drop) -> Bool {
-  at = drop.crack() else return false
+  at = drop.crack else return false
   width = rock.cracks[at].width
   if drop.acid == 0 or drop.is_at_junction() or width == full_width { return false }
   ahead = Survey(rock, drop.goal).cracks_from(drop.junction)

@@ -1,4 +1,5 @@
 // The cracks in a hill. Widening one by a unit is the only change that can be made.
+import json { Json }
 import ./lattice { Junction, Turn, first_spring }
 
 // A crack that's at least this wide is a cave passage.
@@ -19,6 +20,8 @@ pub type Rock { pub readonly cracks: List<Crack> }
   claim is_top_down(@cracks)
   claim has_no_dead_end(@cracks)
   claim every method { never_narrows(old self, self) }
+
+pub Rock is Json
 
 fn is_top_down(cracks: [Crack]) -> Bool {
   every later in 0..cracks.size {

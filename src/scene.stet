@@ -91,7 +91,7 @@ fn draw_spring(edit frame: Frame, layout: Layout, game: Game, spring: Spring) {
 }
 
 fn position(layout: Layout, rock: Rock, drop: Drop) -> Point {
-  at = drop.crack() else return layout.point(drop.junction)
+  at = drop.crack else return layout.point(drop.junction)
   layout.along(rock.cracks[at].course, F64(drop.progress) / F64(crack_length))
 }
 

@@ -73,7 +73,11 @@ fn draw(app: App) {
 
     ui.canvas((edit frame) => scene.draw(edit frame, app))
     ui.styled_text(status(app), wraps: false, align: :center)
-    ui.label(key_help(app.stage()), style: palette.faint.style(), align: :center)
+    if app.save_problem is some(problem) {
+      ui.label("Not saved: {problem}", style: palette.alarm.style(), align: :center)
+    } else {
+      ui.label(key_help(app.stage()), style: palette.faint.style(), align: :center)
+    }
   })
 }
 
@@ -118,7 +122,7 @@ fn race_status(race: Race, notice: Str) -> List<Run> {
   acid = "●".repeat(player.acid) + "·".repeat(drop.max_acid - player.acid)
   place: Text = if player.outlet() is some(spring) {
     "Out at {spring.title}."
-  } else if player.crack() is some(at) {
+  } else if player.crack is some(at) {
     "This crack is {race.rock.cracks[at].width} wide."
   } else {
     "At the sinkhole."

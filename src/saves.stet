@@ -1,0 +1,50 @@
+// The folder of saved games, which has a file for each hill.
+import error
+import io
+import json
+import ./game { Game }
+import ./geology { HillNumber }
+
+// While one of these exists, no other copy of the program can use the folder.
+pub type Saves { folder: Path, _lock: io.Lock }
+
+pub fn Saves.open(folder: Path) -> Saves {
+  io.make_folders(folder)
+  lock = io.lock("{folder}/", 0s) catch io.Error { reason: :busy, .. } {
+    fail error.other("another game is using that folder")
+  }
+
+  Saves { folder, _lock: lock }
+}
+
+// Returns the highest hill that has a saved game.
+pub fn Saves.last_hill(self) -> HillNumber? {
+  io.list_names(@folder).filter_map(name => hill_of(name)).max()
+}
+
+fn hill_of(name: Str) -> HillNumber? {
+  digits = try (try name.strip_prefix("hill-")).strip_suffix(".json")
+  HillNumber.of(try digits.to_int())
+}
+
+// Returns none if the hill hasn't been played. A damaged file is a failure, since a new game would
+// be saved over it.
+pub fn Saves.load(self, hill: HillNumber) -> Game? {
+  bytes = io.read("{@folder}/hill-{hill}.json") catch io.Error { reason: :missing, .. } {
+    return none
+  }
+
+  game = json.decode_saved<Game>(bytes) catch e {
+    fail error.other("hill-{hill}.json is damaged: {e}")
+  }
+
+  if game.hill != hill or not game.is_consistent() {
+    fail error.other("hill-{hill}.json is damaged: its parts don't agree")
+  }
+
+  game
+}
+
+pub fn Saves.save(self, game: Game) {
+  io.save("{@folder}/hill-{game.hill}.json", json.encode(game))
+}
