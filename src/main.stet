@@ -34,6 +34,12 @@ fn open_hill(saves: Saves, hill: HillNumber) -> State {
 
 fn State.save(edit self, saves: Saves) {
   if @app.stage() is :choosing_spring or @saved == some(@app.game) { return }
+
+  // The picture goes first, so that a finished game is never saved without it.
+  if @app.stage() is :over(outcome) {
+    saves.save_picture(@app.game.hill, view.keepsake(@app, outcome))
+  }
+
   saves.save(@app.game)
   @saved = @app.game
   @app.set_save_problem(none)
@@ -43,8 +49,16 @@ fn State.save(edit self, saves: Saves) {
 fn autosave(edit state: State, saves: Saves) {
   is_due = state.app.game.rounds_played > (state.saved?.rounds_played else 0)
   if is_due and ui.every("save", save_interval) {
-    state.save(saves) catch e { state.app.set_save_problem("{e}") }
+    state.save(saves) catch e { state.app.set_save_problem("Not saved: {e}") }
   }
+}
+
+// The finished game stays on the screen until it's saved. A hill that has been played before is
+// opened as it was left.
+fn next_hill(edit state: State, saves: Saves) {
+  state.save(saves) catch e { return state.app.set_save_problem("Not saved: {e}") }
+  next = state.app.game.hill.checked_add(1) else return
+  state = open_hill(saves, next) catch e { return state.app.set_save_problem("Can't move on: {e}") }
 }
 
 // Takes over the terminal, runs the view until it ends, and then puts the terminal back.
@@ -54,6 +68,9 @@ fn run_on_screen(edit state: State, saves: Saves) -> ui.Ending {
     ui.run(edit state, options, (edit draft, edit provider) => with ui.View = edit provider {
       view.show(edit draft.app)
       autosave(edit draft, saves)
+      if draft.app.stage() is :over(_) and ui.is_pressed(:char('n')) {
+        next_hill(edit draft, saves)
+      }
     })
   })
 

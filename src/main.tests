@@ -118,6 +118,8 @@ test "the final cave survives a power cut" with scenarios {
     scenarios.wait(1s)
     scenarios.power_loss()
     expect saved_game().outcome() == :won
+    picture = read_file("caves/hill-1.txt") else panic("there's no picture")
+    expect picture.starts_with("Hill 1. Mill Rising runs!") and picture.contains("⣿")
   })
 }
 
@@ -126,10 +128,29 @@ test "a save that fails is reported, and tried again" with scenarios {
     write_file(first_file, json.encode(bots.about_to_win()))
     set_disk_fault(:full)
     process = launch("Not saved")
+    process.type_text("n")
+    scenarios.wait(1s)
+    expect screen_text(process).contains("Hill 1") and screen_text(process).contains("Not saved")
     expect saved_game().outcome() is none
     set_disk_fault(:ok)
-    expect becomes_true(1s, () => not screen_text(process).contains("Not saved"))
+    expect becomes_true(1s, () => screen_text(process).contains("Your cave is saved"))
     expect saved_game().outcome() == :won
     quit(process)
+  })
+}
+
+test "moving on to the next hill overwrites neither game" with scenarios {
+  finished = json.encode(bots.played_out(1, :middle, :quick))
+  on_machine(() => {
+    write_file(first_file, finished)
+    process = launch("Mill Rising runs!")
+    press(process, "\r asdn", "Hill 2")
+    press(process, "d\r", "You carry")
+    quit(process)
+
+    again = launch("Mill Rising runs!", "--hill 1")
+    press(again, "n", "[Fern Keld]")
+    quit(again)
+    expect read_file(first_file) == finished
   })
 }

@@ -68,7 +68,7 @@ pub fn draw_hill(
 
   // Where cracks share a cell, the one that matters most is drawn last.
   order = List
-    .filled_by(rock.cracks.size, at => at)
+    .filled_by(rock.cracks.size, at => Size(at))
     .sorted_by(at => (marked.has(at), rock.cracks[at].width, water.streams[at].water))
   for at in order {
     crack = rock.cracks[at]

@@ -1,4 +1,4 @@
-// The folder of saved games, which has a file for each hill.
+// The folder of saved games, which has a file for each hill and a picture of each final cave.
 import error
 import io
 import json
@@ -47,4 +47,8 @@ pub fn Saves.load(self, hill: HillNumber) -> Game? {
 
 pub fn Saves.save(self, game: Game) {
   io.save("{@folder}/hill-{game.hill}.json", json.encode(game))
+}
+
+pub fn Saves.save_picture(self, hill: HillNumber, picture: Str) {
+  io.save("{@folder}/hill-{hill}.txt", picture)
 }

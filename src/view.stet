@@ -13,6 +13,7 @@ import ./survey { Survey }
 const tick = 50ms
 const min_columns = 80
 const min_rows = 24
+const keepsake_size = (100, 30)
 
 const instructions = """
   Make your spring run: give it over half of the hill's water, and a cave from a sinkhole with every crack {cave_width} or wider. The rains last {season_rounds} rounds.
@@ -74,7 +75,7 @@ fn draw(app: App) {
     ui.canvas((edit frame) => scene.draw(edit frame, app))
     ui.styled_text(status(app), wraps: false, align: :center)
     if app.save_problem is some(problem) {
-      ui.label("Not saved: {problem}", style: palette.alarm.style(), align: :center)
+      ui.label(problem, style: palette.alarm.style(), align: :center)
     } else {
       ui.label(key_help(app.stage()), style: palette.faint.style(), align: :center)
     }
@@ -85,7 +86,7 @@ table key_help(stage: Stage) -> Str {
   :choosing_spring   => "← → spring   Enter choose   ? how to play   q quit"
   :choosing_sinkhole => "← → sinkhole   Enter start the race   ? how to play   q quit"
   :racing            => "← ↓ → turn   Space dissolve   p pause   q quit"
-  :over(_)           => "q quit"
+  :over(_)           => "Your cave is saved.   n next hill   q quit"
 }
 
 fn status(app: App) -> List<Run> {
@@ -139,7 +140,14 @@ fn race_status(race: Race, notice: Str) -> List<Run> {
   ]
 }
 
-pub fn verdict(game: Game, outcome: Outcome) -> Text {
+// Returns a picture of a finished game, as plain text to keep.
+pub fn keepsake(app: App, outcome: Outcome) -> Text {
+  var frame = tui.Frame.new(keepsake_size)
+  scene.draw(edit frame, app)
+  "Hill {app.game.hill}. {verdict(app.game, outcome)}\n\n{frame.text().trim_end()}\n"
+}
+
+fn verdict(game: Game, outcome: Outcome) -> Text {
   rounds = game.rounds_played.with_noun("round", "rounds")
   match outcome {
     :won => "{game.spring.title} runs! Your cave captured the hill's water in {rounds}."
