@@ -78,4 +78,6 @@ pub fn App.tick(edit self) {
 
 pub fn App.set_save_problem(edit self, take problem: Text?) { @save_problem = problem }
 
+pub fn App.dismiss_notice(edit self) { @notice.clear() }
+
 pub fn App.toggle_pause(edit self) { @is_paused = not @is_paused }

@@ -15,7 +15,7 @@ import ./survey { Survey }
 const spring_rows = 2
 const gauge_cells = 10
 
-table arrow(turn: Turn) -> Str {
+pub table arrow(turn: Turn) -> Str {
   :left  => "←"
   :down  => "↓"
   :right => "→"
@@ -25,17 +25,19 @@ pub fn draw(edit frame: Frame, app: App) {
   game = app.game
   layout = Layout(game.hill, frame.columns, max(frame.rows - spring_rows, 0))
   is_aiming = app.stage() is :choosing_sinkhole
-  route = if is_aiming {
-    Survey(game.rock(), game.spring).cracks_from(app.sinkhole)
-  } else {
-    List<Size>()
-  }
-
+  route = suggested_route(app)
   frame.put_frame(0, 0, picture.draw_hill(layout, game.rock(), game.flow(), game.spring, route))
   draw_sinkholes(edit frame, layout, if is_aiming { app.sinkhole } else { none })
-  draw_tight_places(edit frame, layout, game.rock(), route)
+  if is_aiming { draw_tight_places(edit frame, layout, game.rock(), route) }
   for spring in Spring.all { draw_spring(edit frame, layout, game, spring) }
-  if game.race is some(race) { draw_race(edit frame, layout, race) }
+  if game.race is some(race) { draw_race(edit frame, layout, race, route) }
+}
+
+// Returns the cracks ahead of the player that are closest to being a cave.
+pub fn suggested_route(app: App) -> List<Size> {
+  survey = Survey(app.game.rock(), app.game.spring)
+  if app.game.race is some(race) { return survey.cracks_from(race.player().junction) }
+  if app.stage() is :choosing_sinkhole { survey.cracks_from(app.sinkhole) } else { [] }
 }
 
 fn put_centered(edit frame: Frame, cell: (Int, Int), text: Str, style: Style) {
@@ -48,7 +50,7 @@ fn draw_sinkholes(edit frame: Frame, layout: Layout, chosen: Sinkhole?) {
     if chosen == some(sinkhole) {
       draw_player(edit frame, above)
     } else {
-      put_centered(edit frame, above, "'▽'", palette.faint.style())
+      put_centered(edit frame, above, "▽", palette.faint.style())
     }
   }
 }
@@ -95,10 +97,11 @@ fn position(layout: Layout, rock: Rock, drop: Drop) -> Point {
   layout.along(rock.cracks[at].course, F64(drop.progress) / F64(crack_length))
 }
 
-fn draw_race(edit frame: Frame, layout: Layout, race: Race) {
+fn draw_race(edit frame: Frame, layout: Layout, race: Race, ahead: [Size]) {
   player = race.player()
   survey = Survey(race.rock, player.goal)
-  ahead = survey.cracks_from(player.junction)
+
+  // The first crack ahead shows its width on its turn's sign.
   draw_tight_places(edit frame, layout, race.rock, ahead[min(1, ahead.size)..])
   for rival in race.drops[1..] {
     style = night.style(palette.of_spring(rival.goal, player.goal))

@@ -11,6 +11,7 @@ import ./scene
 import ./survey { Survey }
 
 const tick = 50ms
+const notice_time = 1s
 const min_columns = 80
 const min_rows = 24
 const keepsake_size = (100, 30)
@@ -48,6 +49,7 @@ fn play(edit app: App) {
   if app.stage() is :racing {
     if ui.is_pressed(:char(' ')) { app.dissolve() }
     if ui.every("fall", tick) { app.tick() }
+    if not app.notice.is_empty() and ui.after(app.notice, notice_time) { app.dismiss_notice() }
   }
 }
 
@@ -94,7 +96,7 @@ fn status(app: App) -> List<Run> {
     :choosing_spring => "Which spring will you make run? The middle one is the easiest."
     :choosing_sinkhole =>
       "{last_result(app.game)}You carry {app.game.next_acid()} acid. {advice(app)}"
-    :racing => return race_status(app.game.race else panic("it's racing"), app.notice)
+    :racing => return race_status(app.game.race else panic("it's racing"), race_prompt(app))
     :over(outcome) => verdict(app.game, outcome)
   }
 
@@ -118,7 +120,16 @@ fn advice(app: App) -> Text {
   "Widen a whole route to {cave_width} for a cave."
 }
 
-fn race_status(race: Race, notice: Str) -> List<Run> {
+fn race_prompt(app: App) -> Text {
+  race = app.game.race else return ""
+  player = race.player()
+  is_waiting = player.is_at_junction() and player.next_turn is none and player.outlet() is none
+  if not is_waiting or not app.notice.is_empty() { return app.notice }
+  at = scene.suggested_route(app).first() else return "Choose a turn! None reaches your spring."
+  "Choose a turn! {scene.arrow(race.rock.cracks[at].course.turn)} needs the least digging."
+}
+
+fn race_status(race: Race, prompt: Str) -> List<Run> {
   player = race.player()
   acid = "●".repeat(player.acid) + "·".repeat(drop.max_acid - player.acid)
   place: Text = if player.outlet() is some(spring) {
@@ -128,9 +139,6 @@ fn race_status(race: Race, notice: Str) -> List<Run> {
   } else {
     "At the sinkhole."
   }
-
-  is_waiting = player.is_at_junction() and player.next_turn is none and player.outlet() is none
-  prompt = if notice.is_empty() and is_waiting { "Choose a turn!" } else { notice }
 
   // The padding keeps the line still as its words change.
   [

@@ -61,3 +61,10 @@ test "no keys can narrow a crack once the spring is chosen" (choices: List<u8>) 
     for at, crack in screen.app.game.rock().cracks { expect crack.width >= before[at] }
   }
 }
+
+test "a notice gives way to the prompt, which suggests a turn" {
+  var screen = Screen {}
+  expect screen.press("\r\rs").contains("No crack leads that way.")
+  screen.wait(21)
+  expect screen.text().contains("Choose a turn! → needs the least digging.")
+}
