@@ -54,6 +54,8 @@ pub fn App.confirm(edit self) {
     }
     :choosing_sinkhole => {
       @notice.clear()
+
+      // allow(slow-guard): it runs once in a round.
       @game.start_round(@sinkhole)
     }
     :racing | :over(_) => {}

@@ -136,14 +136,14 @@ fn draw_grass(edit surface: Dots, layout: Layout) {
   }
 }
 
-// In each column, the rock begins at the first dot.
+// In each column, the rock begins at the first dot below the sky's row.
 fn to_frame(surface: Dots, layout: Layout) -> Frame {
   var frame = Frame.new((layout.columns, layout.rows))
   for column in 0..layout.columns {
     var is_underground = false
     for row in 0..layout.rows {
       bed = palette.strata[(row * 3 + column / 14) / 7 % palette.strata.size]
-      if surface.cell(column, row) is some(cell) {
+      if row > 0 and surface.cell(column, row) is some(cell) {
         is_underground = true
         frame.put(column, row, "{cell.glyph()}", cell.ink.tint.style(cell.ink.background else bed))
       } else {

@@ -116,6 +116,10 @@ fn last_result(game: Game) -> Str {
 fn advice(app: App) -> Text {
   survey = Survey(app.game.rock(), app.game.spring)
   if not survey.leads_to_spring(app.sinkhole) { return "No route from here reaches your spring." }
+  if survey.routes().any(route => route.sinkhole == app.sinkhole and route.acid_needed == 0) {
+    return "This route is a cave. Tap another sinkhole!"
+  }
+
   if survey.has_cave() { return "Now dig to take over half of the water." }
   "Widen a whole route to {cave_width} for a cave."
 }

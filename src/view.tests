@@ -1,4 +1,6 @@
 // A Session runs the view with no terminal.
+import ./bots
+
 type Screen { app: App = App(1), session: ui.Session = ui.Session.new((80, 24)) }
 
 fn Screen.text(edit self) -> Text {
@@ -67,4 +69,12 @@ test "a notice gives way to the prompt, which suggests a turn" {
   expect screen.press("\r\rs").contains("No crack leads that way.")
   screen.wait(21)
   expect screen.text().contains("Choose a turn! → needs the least digging.")
+}
+
+test "a player with a cave but too little water is sent to another sinkhole" {
+  var game = Game(1, :west)
+  while not Survey(game.rock(), :west).has_cave() { bots.play_round(edit game, :quick) }
+  var screen = Screen { app: App.resume(game) }
+  expect screen.press("aa").contains("This route is a cave. Tap another sinkhole!")
+  expect screen.press("dd").contains("Now dig to take over half of the water.")
 }
