@@ -1,6 +1,5 @@
-// Types into the built program, PROGRAM, on a terminal of its own, and checks what it draws.
-//
-// Keep this to starting, a key or two and quitting. Test whole screens with a ui.Session.
+// Plays a round of the built program, PROGRAM, on a terminal of its own, and then starts it again
+// to see that the round was saved.
 import exec
 import net
 import settings
@@ -9,13 +8,16 @@ import extra/tui
 
 // Plays the program's output on `screen`, which is a terminal emulator, until that shows `text`.
 fn wait_for(terminal: net.Conn, edit screen: tui.Pane, text: Str) {
-  while not screen.frame(0).text().contains(text) {
-    output = tasks.limit_waits(10s, () => terminal.next()) catch _ { none }
-    _ = screen.push(output else panic("it didn't show {text}, but {screen.frame(0).text()}"))
-  }
+  while not screen.frame(0).text().contains(text) { read_more(terminal, edit screen) }
 }
 
-fn main() {
+fn read_more(terminal: net.Conn, edit screen: tui.Pane) {
+  output = tasks.limit_waits(20s, () => terminal.next()) catch _ { none }
+  _ = screen.push(output else panic("it stopped at {screen.frame(0).text()}"))
+}
+
+// Starts the program, lets `play` type into it, and quits.
+fn with_game<E>(play: fn(net.Conn, edit tui.Pane) fails E) {
   program = settings.program("PROGRAM") else panic("PROGRAM isn't set")
   options = exec.Start {
     input: :terminal,
@@ -25,16 +27,33 @@ fn main() {
     input_permit: exec.any_input(),
   }
 
-  // To pass arguments, write "{program} ARG" in place of `program`.
   :started(child) = exec.start(program, options) else panic("it didn't start")
   terminal = Exec.stream(child, :input) else panic("it has no terminal")
   var screen = tui.Pane.new(80, 24, 0)
-  wait_for(terminal, edit screen, "Which spring")
-  terminal.add("\r".bytes)
-  wait_for(terminal, edit screen, "You carry")
+  play(terminal, edit screen)
   terminal.add("q".bytes)
 
   // Read to the end, since it can't end while the terminal's buffer is full.
-  while tasks.limit_waits(10s, () => terminal.next()) is not none {}
+  while tasks.limit_waits(20s, () => terminal.next()) is not none {}
   if not exec.wait_for_end(child) is :exited(0) { panic("it didn't end cleanly") }
+}
+
+fn main() {
+  with_game((terminal, edit screen) => {
+    wait_for(terminal, edit screen, "Which spring")
+    terminal.add("a\r\r".bytes)
+    wait_for(terminal, edit screen, "Choose a turn!")
+
+    // One of these turns is always open.
+    while not screen.frame(0).text().contains("Round 2 of 16") {
+      terminal.add("dsa".bytes)
+      _ = tasks.sleep(10ms)
+      read_more(terminal, edit screen)
+    }
+  })
+
+  with_game((terminal, edit screen) => {
+    wait_for(terminal, edit screen, "Round 2 of 16")
+    wait_for(terminal, edit screen, "[Alder Well]")
+  })
 }
