@@ -11,3 +11,16 @@
 4. A crack that I widen draws more of the water in later rounds, at its neighbors' cost.
 5. I win only when my spring has captured the water and has a cave.
 6. My final cave is saved, and no later game overwrites it.
+
+## Other rules
+- Fresh cracks are 1 to 3 wide. One that's 9 wide is no longer a tight place, and takes no acid.
+- Each of the five sinkholes gets the same rain, and water only runs downhill. A junction shares its water by how easily each crack, and the easiest way on from it, lets water through. That goes with the cube of the width.
+- Widening speeds a drop at once, but changes the flow only when the round ends, which is when all three drops are out.
+- Acid that isn't spent is lost. A rival carries 3, or 4 after coming second, or 5 after coming first. The player wins a dead heat.
+- A cave counts whoever dug it.
+- A hill's number always gives the same cracks. Each spring starts with at least 28% of the water, and can be reached from at least four sinkholes.
+- Percentages are rounded up, so 51% always means more than half, and they may add up to over 100.
+- The game is saved after each round, and on quitting or a signal, even in mid-race. If it's killed outright, it goes back to the last save.
+- A finished hill stays finished, whether won, lost or drawn. To play it again, use another folder.
+- A save that fails is shown and tried again. A damaged file is refused and left alone. Only one copy of the program can use a folder at a time.
+- The race stands still while the window is too small.
