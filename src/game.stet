@@ -6,7 +6,7 @@ import ./geology { HillNumber }
 import ./lattice { Sinkhole, Spring, Turn }
 import ./race { Race }
 import ./rock { Rock, never_narrows }
-import ./survey { Survey }
+import ./survey { Survey, cave_reaches }
 
 pub const season_rounds = 16
 
@@ -60,7 +60,7 @@ pub fn Game.outcome(self) -> Outcome? {
   claim (result == some(:won))
     == (@race is none
       and 2 * @flow().at_spring(@spring) > all_rain
-      and Survey(@settled, @spring).has_cave())
+      and cave_reaches(@settled, @spring))
 
   // Nobody loses to their own spring, or to one that has less than half of the water.
   claim if result is some(:lost_to(winner)) {

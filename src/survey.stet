@@ -1,6 +1,6 @@
 // Finds the routes to a spring that are closest to being a cave.
 import ./lattice { Junction, Sinkhole, Spring, junction_count, sinkhole_count }
-import ./rock { Rock, cave_width, full_width }
+import ./rock { Crack, Rock, cave_width, full_width }
 
 pub data Route {
   sinkhole: Sinkhole,
@@ -12,12 +12,52 @@ pub data Route {
 // The best way on from one junction. `first_crack` is none at the spring itself.
 data Way { first_crack: Size?, acid_needed: Int, tightness: Int }
 
-pub type Survey { rock: read Rock, ways: List<Way?> }
+// **A cave** is a route from a sinkhole to the spring on which every crack is 6 or wider.
+pub spec fn cave_reaches(rock: Rock, spring: Spring) -> Bool {
+  any sinkhole in 0..sinkhole_count { is_cave_from(rock.cracks, sinkhole, spring) }
+}
+
+spec fn is_cave_from(cracks: [Crack], junction: Int, spring: Spring) -> Bool {
+  decreases junction_count - junction
+
+  junction == spring.junction or any crack in cracks {
+    crack.course.from == junction
+      and crack.width >= 6
+      and is_cave_from(cracks, crack.course.to, spring)
+  }
+}
+
+spec fn needs_no_acid(way: Way?) -> Bool { way is some(found) and found.acid_needed == 0 }
+
+pub type Survey { rock: read Rock, spring: Spring, ways: List<Way?> }
+  claim @ways.size == junction_count
+  claim every junction in 0..junction_count {
+    needs_no_acid(@ways[junction]) == is_cave_from(@rock.cracks, junction, @spring)
+  }
 
 pub fn Survey.new(rock: Rock, spring: Spring) -> Survey {
+  claim result.rock == rock and result.spring == spring
+
   var ways: List<Way?> = List.filled(junction_count, none)
   ways[spring.junction] = Way { first_crack: none, acid_needed: 0, tightness: 0 }
   for at, crack in reverse rock.cracks {
+    invariant ways.size == junction_count
+    invariant every junction in 0..junction_count {
+      if ways[junction] is some(way) { way.acid_needed >= 0 }
+    }
+
+    invariant every junction in 0..junction_count {
+      if needs_no_acid(ways[junction]) { is_cave_from(rock.cracks, junction, spring) }
+    }
+
+    invariant needs_no_acid(ways[spring.junction])
+    invariant every done in at..rock.cracks.size {
+      if rock.cracks[done].width >= 6
+          and is_cave_from(rock.cracks, rock.cracks[done].course.to, spring) {
+        needs_no_acid(ways[rock.cracks[done].course.from])
+      }
+    }
+
     onward = ways[crack.course.to] else continue
     way = Way {
       first_crack: at,
@@ -28,7 +68,7 @@ pub fn Survey.new(rock: Rock, spring: Spring) -> Survey {
     if is_better(way, ways[crack.course.from]) { ways[crack.course.from] = way }
   }
 
-  Survey { rock, ways }
+  Survey { rock, spring, ways }
 }
 
 fn is_better(way: Way, best: Way?) -> Bool {
@@ -64,4 +104,8 @@ pub fn Survey.routes(self) -> List<Route> {
 
 pub fn Survey.best_route(self) -> Route? { @routes().min_by(route => route.acid_needed) }
 
-pub fn Survey.has_cave(self) -> Bool { @routes().any(route => route.acid_needed == 0) }
+pub fn Survey.has_cave(self) -> Bool {
+  claim result == cave_reaches(@rock, @spring)
+
+  @ways[..sinkhole_count].any(way => way?.acid_needed == some(0))
+}

@@ -45,6 +45,17 @@ test "a route is unbroken from its sinkhole to the spring" (
   }
 }
 
+// The screen calls a cave open by its route.
+test "there's a cave just when the best route needs no acid" (
+  hill: HillNumber,
+  widths: List<Width>,
+  spring: Spring,
+) {
+  worn = worn_rock(hill, widths)
+  survey = Survey(worn, spring)
+  expect survey.has_cave() == (survey.best_route()?.acid_needed == 0)
+}
+
 test "there's no cave until the last tight place is opened" {
   var nearly = even_rock(5)
   for at in Survey(nearly, :middle).cracks_from(2) {
