@@ -12,6 +12,10 @@ pub data Stream { course: Course, water: Int }
 
 // It has a stream for each of a rock's cracks, in the same order.
 pub type Flow { pub readonly streams: List<Stream> }
+  claim every stream in @streams { stream.water >= 0 }
+
+  // The springs give back exactly the rain that fell.
+  claim Spring.all.sum(spring => entering(@streams, spring.junction)) == all_rain
 
 spec fn entering(streams: [Stream], junction: Int) -> Int {
   rain = if junction < sinkhole_count { rain_per_sinkhole } else { 0 }
@@ -33,9 +37,6 @@ pub fn through(rock: Rock) -> Flow {
   claim every junction in 0..first_spring {
     leaving(result.streams, junction) == entering(result.streams, junction)
   }
-
-  // The springs give back exactly the rain that fell.
-  claim Spring.all.sum(spring => entering(result.streams, spring.junction)) == all_rain
 
   cracks = rock.cracks
   shares = shares_of_remainder(cracks)
@@ -119,4 +120,19 @@ pub fn Flow.at_spring(self, spring: Spring) -> Int {
   claim result == entering(@streams, spring.junction)
 
   @streams.sum(stream => if stream.course.to == spring.junction { stream.water } else { 0 })
+}
+
+pub spec fn Flow.gives_most_to(self, spring: Spring) -> Bool {
+  2 * entering(@streams, spring.junction) > all_rain
+}
+
+// Returns the spring that has over half of the water. There can't be two.
+pub fn Flow.captor(self) -> Spring? {
+  claim every spring: Spring { (result == some(spring)) == @gives_most_to(spring) }
+
+  for spring in Spring.all {
+    if @at_spring(spring) > all_rain / 2 { return spring }
+  }
+
+  none
 }

@@ -1,7 +1,7 @@
 // A season of rounds on one hill, and how it ends.
 import json { Json }
 import ./drop { Acid }
-import ./flow { Flow, all_rain }
+import ./flow { Flow }
 import ./geology { HillNumber }
 import ./lattice { Sinkhole, Spring, Turn }
 import ./race { Race }
@@ -21,9 +21,26 @@ pub type Game {
   pub readonly last_finishers: List<Spring> = [],
   pub readonly race: Race? = none,
 }
+  claim @race is none or @rounds_played < season_rounds
+
   claim every method { never_narrows((old self).rock(), @rock()) }
 
+  // A round is counted just when it ends.
+  claim every method {
+    @rounds_played
+      == (old self).rounds_played + (if has_ended_round(old self, self) { 1 } else { 0 })
+  }
+
+  // **A finished game never changes,** so neither does its final cave.
+  claim every method {
+    if (old self).outcome() is not none { self == old self }
+  }
+
 pub Game is Json { is_saved = true }
+
+spec fn has_ended_round(before: Game, after: Game) -> Bool {
+  before.race is not none and after.race is none
+}
 
 pub type Outcome = won | lost_to(Spring) | rains_ended
 
@@ -35,8 +52,7 @@ pub fn Game.new(hill: HillNumber, spring: Spring) -> Game {
 pub fn Game.is_consistent(self) -> Bool {
   if Spring.all.any(spring => Survey(@settled, spring).routes().is_empty()) { return false }
   current = @race else return true
-  @rounds_played < season_rounds
-    and current.is_consistent()
+  current.is_consistent()
     and current.player().goal == @spring
     and current.rock.cracks.map(crack => crack.course) == @settled.cracks.map(crack => crack.course)
 }
@@ -50,27 +66,28 @@ pub fn Game.flow(self) -> Flow { flow.through(@settled) }
 
 pub fn Game.next_acid(self) -> Acid { race.acid_for(true, @last_finishers.find(@spring)) }
 
-fn is_running(rock: Rock, spring: Spring) -> Bool {
-  flow.through(rock).at_spring(spring) > all_rain / 2 and Survey(rock, spring).has_cave()
-}
-
 // Returns none while there's more to play.
 pub fn Game.outcome(self) -> Outcome? {
   // The player wins just when their spring has most of the water, and a cave.
   claim (result == some(:won))
-    == (@race is none
-      and 2 * @flow().at_spring(@spring) > all_rain
-      and cave_reaches(@settled, @spring))
+    == (@race is none and @flow().gives_most_to(@spring) and cave_reaches(@settled, @spring))
 
-  // Nobody loses to their own spring, or to one that has less than half of the water.
-  claim if result is some(:lost_to(winner)) {
-    winner != @spring and 2 * @flow().at_spring(winner) > all_rain
+  // A rival wins on just the same terms.
+  claim every winner: Spring {
+    (result == some(:lost_to(winner)))
+      == (@race is none
+        and winner != @spring
+        and @flow().gives_most_to(winner)
+        and cave_reaches(@settled, winner))
   }
 
+  // The rains never end early, and no game outlasts them.
+  claim if result == some(:rains_ended) { @rounds_played == 16 }
+  claim if @rounds_played >= 16 { result is not none }
+
   if @race is not none { return none }
-  if is_running(@settled, @spring) { return :won }
-  for spring in Spring.all {
-    if is_running(@settled, spring) { return :lost_to(spring) }
+  if @flow().captor() is some(captor) and Survey(@settled, captor).has_cave() {
+    return if captor == @spring { :won } else { :lost_to(captor) }
   }
 
   if @rounds_played == season_rounds { :rains_ended } else { none }

@@ -27,7 +27,7 @@ test "a cave without the water doesn't run" {
   expect game.flow().at_spring(:middle) > 5_000 and game.outcome() == :lost_to(:middle)
 }
 
-test "the water without a cave doesn't run" {
+test "the water without a cave doesn't run, for the player or a rival" {
   var settled = even_rock(1)
   for route in Survey(even_rock(1), :middle).routes() {
     for at in route.cracks {
@@ -35,7 +35,7 @@ test "the water without a cave doesn't run" {
     }
   }
 
-  game = Game { hill: 1, spring: :middle, settled }
+  game = Game { hill: 1, spring: each(Spring.all), settled }
   expect game.flow().at_spring(:middle) > 9_000 and game.outcome() is none
 }
 

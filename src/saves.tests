@@ -1,0 +1,77 @@
+// Each test edits a real save as a person might, and then opens it.
+import json { Json }
+import system { FakeDisk }
+import ./bots
+import ./lattice { Spring, Turn }
+import ./rock { Crack }
+
+with Fs, Disk, FileInfo, FileControl = FakeDisk.new()
+
+// These have the layout of a saved game, and none of its rules.
+data GameFile {
+  hill: Int,
+  spring: Spring,
+  rounds_played: Int,
+  settled: RockFile,
+  last_finishers: List<Spring>,
+  race: RaceFile?,
+}
+
+data RockFile { cracks: List<Crack> }
+
+data RaceFile {
+  rock: RockFile,
+  currents: List<Int>,
+  drops: List<DropFile>,
+  finishers: List<Spring>,
+  beat: Int,
+}
+
+data DropFile {
+  goal: Spring,
+  acid: Int,
+  junction: Int,
+  crack: Int?,
+  progress: Int,
+  next_turn: Turn?,
+}
+
+GameFile is Json
+
+fn file_of(game: Game) -> GameFile { json.decode<GameFile>(json.encode(game)) }
+
+// Returns none if it's refused as damaged.
+fn opened(file: GameFile) -> Game? {
+  saves = Saves.open("caves")
+  io.save("caves/hill-{file.hill}.json", json.encode(file))
+  saves.load(file.hill) catch e {
+    expect "{e}".contains("is damaged")
+    none
+  }
+}
+
+// Returns whether a game that opens as it is, is refused once it has been edited.
+fn is_refused(game: Game, change: fn(edit GameFile)) -> Bool {
+  var file = file_of(game)
+  expect opened(file) == game
+  change(edit file)
+  opened(file) is none
+}
+
+fn after_rounds(rounds: Int) -> Game {
+  var game = Game(1, :middle)
+  for _ in 0..rounds { bots.play_round(edit game, :quick) }
+  game
+}
+
+// Returns the second round, with the player still at the sinkhole.
+fn racing(ticks: Int) -> Game {
+  var game = after_rounds(1)
+  game.start_round(2)
+  for _ in 0..ticks { game.tick() }
+  game
+}
+
+test "there's no round after the last" {
+  expect is_refused(racing(0), (edit file) => file.rounds_played = 16)
+}
