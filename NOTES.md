@@ -1,6 +1,7 @@
 # Notes
 
 ## Open questions
+- Must a widened crack always carry more water, or is a larger share of its junction enough? Rule 4 and the way of sharing below don't quite agree. A sinkhole's only crack has nothing to gain, and a trickle's gain is rounded away. Rarely, the water above turns onto a way that leaks more, and the crack loses a little: 1,688 falls to 1,686 (of 10,000) on hill 45, after 42 acid that a search placed (src/flow.tests). The sharing is unchanged, since another would change the cracks that each hill's number gives.
 - SPEC.md doesn't say when a spring "runs". Here it has to get more than half of the hill's water, and have a cave that leads to it from a sinkhole.
 - It doesn't say whether the player can lose. Here a rival's spring can run first, or the rains can end.
 
