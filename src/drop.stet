@@ -46,6 +46,9 @@ pub fn Drop.outlet(self) -> Spring? {
   if @is_at_junction() { lattice.spring_at(@junction) } else { none }
 }
 
+// Returns whether it has come out of its own spring.
+pub fn Drop.is_home(self) -> Bool { @is_at_junction() and @junction == @goal.junction }
+
 // Chooses the turn to take at `junction`. Returns false if no crack leads that way.
 pub fn Drop.steer(edit self, rock: Rock, turn: Turn) -> Bool {
   if rock.exit(@junction, turn) is none { return false }

@@ -19,6 +19,18 @@ pub type Race {
   pub readonly finishers: List<Spring> = [],
   beat: Size = 0,
 }
+  // There's one drop for each spring.
+  claim @drops.size == 3
+  claim every later in 0..3 {
+    every earlier in 0..later { @drops[earlier].goal != @drops[later].goal }
+  }
+
+  // A spring is among the finishers once if its own drop has come out of it, and otherwise never.
+  // allow(slow-guard): there are three drops.
+  claim every drop in @drops {
+    @finishers.count(spring => spring == drop.goal) == (if drop.is_home() { 1 } else { 0 })
+  }
+
   claim every method { never_narrows((old self).rock, @rock) }
 
   // All the widening in a round is paid for with acid, and no drop gains any on the way down.
@@ -27,8 +39,9 @@ pub type Race {
   }
 
   claim every method {
-    @drops.size == (old self).drops.size
-      and every at in 0..@drops.size { @drops[at].acid <= (old self).drops[at].acid }
+    every at in 0..@drops.size {
+      @drops[at].goal == (old self).drops[at].goal and @drops[at].acid <= (old self).drops[at].acid
+    }
   }
 
 pub Race is Json
@@ -67,9 +80,7 @@ pub fn Race.new(
 
 // Returns whether a race that was read from a file can be played on.
 pub fn Race.is_consistent(self) -> Bool {
-  @currents.size == @rock.cracks.size
-    and @drops.size == Spring.all.size
-    and @drops.all(drop => drop.fits(@rock))
+  @currents.size == @rock.cracks.size and @drops.all(drop => drop.fits(@rock))
 }
 
 pub fn Race.player(self) -> read Drop { @drops[0] }
@@ -104,5 +115,5 @@ fn Race.move_drop(edit self, at: Size) {
   edit drop = @drops[at]
   if drop.outlet() is not none { return }
   drop.fall(@rock, @currents)
-  if drop.outlet() == some(drop.goal) { @finishers.push(drop.goal) }
+  if drop.is_home() { @finishers.push(drop.goal) }
 }

@@ -19,6 +19,7 @@ pub data Crack { course: Course, width: Width }
 pub type Rock { pub readonly cracks: List<Crack> }
   claim is_top_down(@cracks)
   claim has_no_dead_end(@cracks)
+  claim has_no_repeat(@cracks)
   claim every method { never_narrows(old self, self) }
 
 pub Rock is Json
@@ -33,6 +34,12 @@ fn has_no_dead_end(cracks: [Crack]) -> Bool {
   every junction in 0..first_spring { cracks.count(crack => crack.course.from == junction) > 0 }
 }
 
+fn has_no_repeat(cracks: [Crack]) -> Bool {
+  every later in 0..cracks.size {
+    every earlier in 0..later { cracks[earlier].course != cracks[later].course }
+  }
+}
+
 // **Cracks never narrow.** Each is still where it was, and at least as wide.
 pub spec fn never_narrows(before: Rock, after: Rock) -> Bool {
   after.cracks.size == before.cracks.size and every at in 0..before.cracks.size {
@@ -44,7 +51,7 @@ pub spec fn never_narrows(before: Rock, after: Rock) -> Bool {
 pub spec fn total_width(rock: Rock) -> Int { rock.cracks.sum(crack => crack.width) }
 
 pub fn Rock.new(take cracks: List<Crack>) -> Rock {
-  require is_top_down(cracks), has_no_dead_end(cracks)
+  require is_top_down(cracks), has_no_dead_end(cracks), has_no_repeat(cracks)
 
   Rock { cracks }
 }

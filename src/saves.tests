@@ -75,3 +75,30 @@ fn racing(ticks: Int) -> Game {
 test "there's no round after the last" {
   expect is_refused(racing(0), (edit file) => file.rounds_played = 16)
 }
+
+fn GameFile.current(self) -> edit RaceFile { @race else panic("it's racing") }
+
+test "a crack can't be listed twice" {
+  expect is_refused(after_rounds(1), (edit file) => {
+    file.settled.cracks.insert(0, file.settled.cracks[0])
+  })
+
+  expect is_refused(racing(0), (edit file) => {
+    file.settled.cracks.insert(0, file.settled.cracks[0])
+    file.current().rock.cracks.insert(0, file.settled.cracks[0])
+    file.current().currents.insert(0, 0)
+  })
+}
+
+test "a race has one drop for each spring" {
+  expect is_refused(racing(0), (edit file) => file.current().drops[1].goal = each(:middle, :east))
+  expect is_refused(racing(0), (edit file) => file.current().drops.truncate(each(0, 2)))
+}
+
+test "the finishers are just the drops that are out" {
+  game = racing(500)
+  expect game.race is some(race) and race.finishers.size == 2
+  finishers: List<Spring> =
+    each([:west, :west, :west, :west], [:west, :east, :west], [:middle, :west, :east], [:west])
+  expect is_refused(game, (edit file) => file.current().finishers = finishers)
+}
