@@ -4,8 +4,8 @@ import ./drop { Acid }
 import ./flow { Flow }
 import ./geology { HillNumber }
 import ./lattice { Sinkhole, Spring, Turn }
-import ./race { Race }
-import ./rock { Rock, never_narrows }
+import ./race { Race, acid_left, all_rations, ration }
+import ./rock { Rock, never_narrows, total_width }
 import ./survey { Survey, cave_reaches }
 
 pub const season_rounds = 16
@@ -22,6 +22,22 @@ pub type Game {
   pub readonly race: Race? = none,
 }
   claim @race is none or @rounds_played < season_rounds
+  claim @rounds_played > 0 or @last_finishers.is_empty()
+  claim every spring in Spring.all { @last_finishers.count(other => other == spring) <= 1 }
+  claim if @race is some(current) { current.player().goal == @spring }
+  claim if @race is some(current) { never_narrows(@settled, current.rock) }
+
+  // **A round widens the rock by just the acid that its drops were given, and no longer have.**
+  claim if @race is some(current) {
+    total_width(current.rock) - total_width(@settled)
+      == all_rations(@spring, @last_finishers) - acid_left(current)
+  }
+
+  claim if @race is some(current) {
+    every drop in current.drops {
+      drop.acid <= ration(drop.goal == @spring, drop.goal, @last_finishers)
+    }
+  }
 
   claim every method { never_narrows((old self).rock(), @rock()) }
 
@@ -53,8 +69,6 @@ pub fn Game.is_consistent(self) -> Bool {
   if Spring.all.any(spring => Survey(@settled, spring).routes().is_empty()) { return false }
   current = @race else return true
   current.is_consistent()
-    and current.player().goal == @spring
-    and current.rock.cracks.map(crack => crack.course) == @settled.cracks.map(crack => crack.course)
 }
 
 // Returns the rock as it is now, even partway through a round.
@@ -64,7 +78,11 @@ pub fn Game.rock(self) -> read Rock {
 
 pub fn Game.flow(self) -> Flow { flow.through(@settled) }
 
-pub fn Game.next_acid(self) -> Acid { race.acid_for(true, @last_finishers.find(@spring)) }
+pub fn Game.next_acid(self) -> Acid {
+  claim result == ration(true, @spring, @last_finishers)
+
+  race.acid_for(true, @last_finishers.find(@spring))
+}
 
 // Returns none while there's more to play.
 pub fn Game.outcome(self) -> Outcome? {
@@ -95,6 +113,10 @@ pub fn Game.outcome(self) -> Outcome? {
 
 pub fn Game.start_round(edit self, sinkhole: Sinkhole) {
   require @race is none, @outcome() is none
+
+  claim @race is some(current) and current.rock == @settled and every drop in current.drops {
+    drop.acid == ration(drop.goal == @spring, drop.goal, @last_finishers)
+  }
 
   @race = Race(@settled, @spring, sinkhole, @last_finishers)
 }

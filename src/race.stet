@@ -46,7 +46,19 @@ pub type Race {
 
 pub Race is Json
 
-spec fn acid_left(race: Race) -> Int { race.drops.sum(drop => drop.acid) }
+pub spec fn acid_left(race: Race) -> Int { race.drops.sum(drop => drop.acid) }
+
+// **The acid that a drop starts a round with,** in the words of the rules. It checks `acid_for`.
+pub spec fn ration(is_player: Bool, spring: Spring, last_finishers: [Spring]) -> Int {
+  usual = if is_player { 5 } else { 3 }
+  if last_finishers.size > 0 and last_finishers[0] == spring { return usual + 2 }
+  if last_finishers.size > 1 and last_finishers[1] == spring { return usual + 1 }
+  usual
+}
+
+pub spec fn all_rations(goal: Spring, last_finishers: [Spring]) -> Int {
+  Spring.all.sum(spring => ration(spring == goal, spring, last_finishers))
+}
 
 // `place` is where the drop came in the last round, counting from 0. It's none in the first round,
 // or if it came out of the wrong spring.
@@ -66,6 +78,12 @@ pub fn Race.new(
   last_finishers: [Spring],
 ) -> Race {
   claim result.rock == old rock
+  claim result.player().goal == goal and result.player().junction == sinkhole
+  claim every drop in result.drops {
+    drop.acid == ration(drop.goal == goal, drop.goal, last_finishers)
+  }
+
+  claim acid_left(result) == all_rations(goal, last_finishers)
 
   var drops: List<Drop> = [Drop(goal, sinkhole, acid_for(true, last_finishers.find(goal)))]
   for spring in Spring.all {

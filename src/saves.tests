@@ -102,3 +102,40 @@ test "the finishers are just the drops that are out" {
     each([:west, :west, :west, :west], [:west, :east, :west], [:middle, :west, :east], [:west])
   expect is_refused(game, (edit file) => file.current().finishers = finishers)
 }
+
+test "the last round's finishers are possible ones" {
+  expect is_refused(after_rounds(1), (edit file) => file.last_finishers = [
+    :west,
+    :west,
+    :west,
+    :west,
+  ])
+  expect is_refused(after_rounds(0), (edit file) => file.last_finishers = [:middle])
+}
+
+test "the player's drop is for the player's spring" {
+  expect is_refused(racing(0), (edit file) => file.current().drops.swap(0, 1))
+}
+
+test "a race's cracks can't be narrower than the last round left them" {
+  expect is_refused(racing(0), (edit file) => {
+    // The total stays the same, so the acid still adds up.
+    edit cracks = file.current().rock.cracks
+    cracks[cracks.find_where(crack => crack.width == 3) else panic("some are 3 wide")].width = 2
+    cracks[cracks.find_where(crack => crack.width == 1) else panic("some are 1 wide")].width = 2
+  })
+}
+
+test "a drop can't carry more than it was given" {
+  expect is_refused(racing(0), (edit file) => file.current().drops[1].acid = 7)
+  expect is_refused(racing(0), (edit file) => {
+    file.current().drops[0].acid -= 1
+    file.current().drops[1].acid += 1
+  })
+}
+
+test "a race's widening has to match the acid that's gone" {
+  expect is_refused(racing(0), (edit file) => file.current().rock.cracks[0].width += 1)
+  expect is_refused(racing(500), (edit file) => file.current().drops[1].acid += 1)
+  expect is_refused(racing(0), (edit file) => file.current().drops[0].acid -= 1)
+}
