@@ -40,7 +40,7 @@ fn play_round_from(edit game: Game, bot: Bot, sinkhole: Sinkhole) {
   }
 }
 
-fn play_tick(edit game: Game, bot: Bot, ticks: Int) {
+pub fn play_tick(edit game: Game, bot: Bot, ticks: Int) {
   race = game.race else return
   drop = race.player()
   is_choosing = drop.next_turn is none and ticks % bot.reaction_ticks == 0

@@ -47,6 +47,28 @@ pub type Game {
       == (old self).rounds_played + (if has_ended_round(old self, self) { 1 } else { 0 })
   }
 
+  // Only the end of a round changes the rock that the flow comes from, or the order that earns
+  // acid.
+  claim every method {
+    has_ended_round(old self, self)
+      or (@settled == (old self).settled and @last_finishers == (old self).last_finishers)
+  }
+
+  // A round that ends leaves no more widening than its drops were given acid for.
+  claim every method {
+    total_width(@settled) - total_width((old self).settled)
+      <= all_rations(@spring, (old self).last_finishers)
+  }
+
+  claim every method { @hill == (old self).hill and @spring == (old self).spring }
+
+  // **A whole game widens the rock by no more than the acid that its rounds can hand out.**
+  claim every method {
+    every fresh: Rock {
+      if is_worn_from(old self, fresh) { is_worn_from(self, fresh) }
+    }
+  }
+
   // **A finished game never changes,** so neither does its final cave.
   claim every method {
     if (old self).outcome() is not none { self == old self }
@@ -61,14 +83,30 @@ spec fn has_ended_round(before: Game, after: Game) -> Bool {
 pub type Outcome = won | lost_to(Spring) | rains_ended
 
 pub fn Game.new(hill: HillNumber, spring: Spring) -> Game {
+  claim is_worn_from(result, geology.fresh_rock(hill))
+
   Game { hill, spring, settled: geology.fresh_rock(hill) }
 }
 
 // Returns whether a game that was read from a file can be played on.
 pub fn Game.is_consistent(self) -> Bool {
-  if Spring.all.any(spring => Survey(@settled, spring).routes().is_empty()) { return false }
+  claim if result { is_worn_from(self, geology.fresh_rock(@hill)) }
+
+  widening = @settled.widening_since(geology.fresh_rock(@hill)) else return false
+  if widening > most_acid(@rounds_played) { return false }
   current = @race else return true
   current.is_consistent()
+}
+
+// Whether the rounds that have ended could have turned `fresh` into the game's rock.
+spec fn is_worn_from(game: Game, fresh: Rock) -> Bool {
+  never_narrows(fresh, game.settled)
+    and total_width(game.settled) - total_width(fresh) <= most_acid(game.rounds_played)
+}
+
+// The first round hands out 5 + 3 + 3, and each later one up to 2 + 1 more for the places.
+fn most_acid(rounds: Rounds) -> Int {
+  if rounds == 0 { 0 } else { 11 + 14 * (rounds - 1) }
 }
 
 // Returns the rock as it is now, even partway through a round.
@@ -133,6 +171,16 @@ pub fn Game.dissolve(edit self) {
 }
 
 pub fn Game.tick(edit self) {
+  // A round ends when all its drops are out, and hands on its rock and its finishers as they are.
+  claim if old @race is some(before) {
+    spec after = before.after_tick()
+    if after.is_over() {
+      @race is none and @settled == after.rock and @last_finishers == after.finishers
+    } else {
+      @race == some(after)
+    }
+  }
+
   edit current = @race else return
   current.tick()
   if current.is_over() {

@@ -118,6 +118,12 @@ pub fn Race.tick(edit self) {
   }
 }
 
+// A claim can't call `tick`, since that edits the race.
+pub fn Race.after_tick(take self) -> Race {
+  @tick()
+  self
+}
+
 fn Race.play_rival(edit self, at: Size) {
   edit drop = @drops[at]
   if @beat == 0 and drop.is_at_junction() and rival.choose_turn(@rock, drop) is some(turn) {

@@ -63,6 +63,21 @@ pub fn Rock.exit(self, junction: Junction, turn: Turn) -> Size? {
   @cracks.find_where(crack => crack.course.from == junction and crack.course.turn == turn)
 }
 
+// Returns how much wider its cracks are in all, or none if widening couldn't have made it.
+pub fn Rock.widening_since(self, before: Rock) -> Int? {
+  claim (result is not none) == never_narrows(before, self)
+  claim if result is some(widening) { widening == total_width(self) - total_width(before) }
+
+  if @cracks.size != before.cracks.size { return none }
+  for at, crack in @cracks {
+    if crack.course != before.cracks[at].course or crack.width < before.cracks[at].width {
+      return none
+    }
+  }
+
+  @cracks.sum(crack => crack.width) - before.cracks.sum(crack => crack.width)
+}
+
 pub fn Rock.widen(edit self, at: Size) {
   require at < @cracks.size, @cracks[at].width < full_width
 

@@ -139,3 +139,40 @@ test "a race's widening has to match the acid that's gone" {
   expect is_refused(racing(500), (edit file) => file.current().drops[1].acid += 1)
   expect is_refused(racing(0), (edit file) => file.current().drops[0].acid -= 1)
 }
+
+test "the rock has to be the hill's own, and no narrower" {
+  expect is_refused(after_rounds(0), (edit file) => file.hill = 2)
+  expect is_refused(after_rounds(2), (edit file) => {
+    at = Game(1, :middle).rock().cracks.find_where(crack => crack.width == 2) else panic("some are")
+    file.settled.cracks[at].width = 1
+  })
+}
+
+test "the rock can't be wider than its rounds had acid for" {
+  // These bots spend every unit.
+  expect is_refused(after_rounds(each(0..=3)), (edit file) => file.settled.cracks[0].width += 1)
+}
+
+test "a real game opens wherever it was saved" {
+  (hill, spring, bot) = each(
+    (1, Spring.middle, bots.Bot.quick),
+    (2, :west, :slow),
+    (3, :east, :aimless),
+    (1, :middle, :idle),
+  )
+  var game = Game(hill, spring), ticks = 0
+  while game.outcome() is none {
+    if game.race is none { game.start_round(game.rounds_played % 5) }
+    ticks += 1
+    bots.play_tick(edit game, bot, ticks)
+    if game.race is none or ticks % 97 == 0 { expect opened(file_of(game)) == game }
+  }
+}
+
+// The first release saved this in mid-race. It stops opening if a hill's number gives other cracks.
+const early_save: [u8] = embed "golden/hill-3.json"
+
+test "a game that the first release saved still opens" {
+  game = opened(json.decode<GameFile>(early_save))
+  expect game?.rounds_played == 3 and game?.race is not none
+}
