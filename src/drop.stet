@@ -1,6 +1,6 @@
 // One raindrop on its way down. The player's drop and its rivals follow the same rules.
 import json { Json }
-import ./lattice { Junction, Sinkhole, Spring, Turn }
+import ./lattice { Junction, Sinkhole, Spring, Turn, sinkhole_count }
 import ./rock { Rock, Width, full_width, never_narrows, total_width }
 
 pub const crack_length = 1_000
@@ -35,7 +35,7 @@ pub fn Drop.new(goal: Spring, sinkhole: Sinkhole, acid: Acid) -> Drop {
 // Returns whether a drop that was read from a file is somewhere in this rock.
 pub fn Drop.fits(self, rock: Rock) -> Bool {
   if @next_turn is some(turn) and rock.exit(@junction, turn) is none { return false }
-  at = @crack else return @is_at_junction()
+  at = @crack else return @is_at_junction() and @junction < sinkhole_count
   rock.cracks.get(at) is some(crack) and crack.course.to == @junction
 }
 

@@ -47,8 +47,12 @@ pub type Game {
       == (old self).rounds_played + (if has_ended_round(old self, self) { 1 } else { 0 })
   }
 
-  // Only the end of a round changes the rock that the flow comes from, or the order that earns
-  // acid.
+  // **The flow stays as it was until the round ends.**
+  claim every method {
+    has_ended_round(old self, self) or @flow() == (old self).flow()
+  }
+
+  // So do the rock that it comes from, and the order that earns acid.
   claim every method {
     has_ended_round(old self, self)
       or (@settled == (old self).settled and @last_finishers == (old self).last_finishers)
@@ -95,7 +99,7 @@ pub fn Game.is_consistent(self) -> Bool {
   widening = @settled.widening_since(geology.fresh_rock(@hill)) else return false
   if widening > most_acid(@rounds_played) { return false }
   current = @race else return true
-  current.is_consistent()
+  current.is_consistent(@settled)
 }
 
 // Whether the rounds that have ended could have turned `fresh` into the game's rock.
@@ -114,7 +118,12 @@ pub fn Game.rock(self) -> read Rock {
   if @race is some(current) { current.rock } else { @settled }
 }
 
-pub fn Game.flow(self) -> Flow { flow.through(@settled) }
+pub fn Game.flow(self) -> Flow {
+  // Between rounds, it counts all the widening so far.
+  claim if @race is none { result == flow.through(@rock()) }
+
+  flow.through(@settled)
+}
 
 pub fn Game.next_acid(self) -> Acid {
   claim result == ration(true, @spring, @last_finishers)

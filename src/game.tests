@@ -46,3 +46,19 @@ test "a round's widening draws more water in the next" {
   play_round(edit game, :quick)
   expect game.rounds_played == 1 and game.flow().at_spring(:middle) > before
 }
+
+test "the flow stays as it was until the last drop is out" {
+  var game = Game(1, :middle)
+  before = game.flow()
+  game.start_round(2)
+  for _ in 0..500 { game.tick() }
+
+  // The rivals are out, and have spent their acid.
+  expect game.race?.finishers.size == 2 and flow.through(game.rock()) != before
+  while game.race is not none {
+    expect game.flow() == before
+    bots.play_tick(edit game, :quick, 0)
+  }
+
+  expect game.flow() == flow.through(game.rock()) and game.flow() != before
+}

@@ -44,6 +44,17 @@ pub type Race {
     }
   }
 
+  // The currents that carry the drops stay as they were, however much is widened.
+  claim every method { @currents == (old self).currents }
+
+  // A place is never taken away, and **the player wins a dead heat.**
+  claim every method { (old self).finishers.is_prefix_of(@finishers) }
+  claim every method {
+    if @player().is_home() and not (old self).player().is_home() {
+      @finishers.get((old self).finishers.size) == some(@player().goal)
+    }
+  }
+
 pub Race is Json
 
 pub spec fn acid_left(race: Race) -> Int { race.drops.sum(drop => drop.acid) }
@@ -92,13 +103,18 @@ pub fn Race.new(
     drops.push(Drop(spring, rival.choose_sinkhole(rock, spring), acid))
   }
 
-  currents = flow.through(rock).streams.map(stream => Percent(stream.water * 100 / flow.all_rain))
+  currents = currents_in(rock)
   Race { rock, currents, drops }
 }
 
-// Returns whether a race that was read from a file can be played on.
-pub fn Race.is_consistent(self) -> Bool {
-  @currents.size == @rock.cracks.size and @drops.all(drop => drop.fits(@rock))
+fn currents_in(rock: Rock) -> List<Percent> {
+  flow.through(rock).streams.map(stream => Percent(stream.water * 100 / flow.all_rain))
+}
+
+// Returns whether a race that was read from a file can be played on. `start` is the rock as the
+// round began.
+pub fn Race.is_consistent(self, start: Rock) -> Bool {
+  @currents == currents_in(start) and @drops.all(drop => drop.fits(@rock))
 }
 
 pub fn Race.player(self) -> read Drop { @drops[0] }

@@ -65,3 +65,50 @@ test "coming out of the wrong spring earns no place" {
 
   expect race.player().outlet() == :middle and not race.finishers.has(:west)
 }
+
+// Returns a race in which each drop is about to enter the last crack before its spring.
+fn neck_and_neck(goal: Spring) -> Race {
+  var race = Race(even_rock(9), goal, Int(goal) * 2, [])
+  race.currents.fill(0)
+  for edit drop in race.drops {
+    while rival.choose_turn(race.rock, drop) is some(turn) {
+      _ = drop.steer(race.rock, turn)
+      if lattice.neighbor(drop.junction, turn) == drop.goal.junction { break }
+      drop.fall(race.rock, race.currents)
+      while not drop.is_at_junction() { drop.fall(race.rock, race.currents) }
+    }
+  }
+
+  race
+}
+
+test "the player wins a dead heat" {
+  goal = each(Spring.all)
+  var race = neck_and_neck(goal)
+  while race.finishers.is_empty() { race.tick() }
+  expect race.finishers.size == 3 and race.finishers[0] == goal
+}
+
+test "the player loses by a single tick" {
+  goal = each(Spring.all)
+  var race = neck_and_neck(goal)
+  for edit drop in race.drops[1..] { drop.fall(race.rock, race.currents) }
+  while not race.is_over() { race.tick() }
+  expect race.finishers.find(goal) == 2
+}
+
+test "a crack's current is its percentage of the hill's water" {
+  race = Race(geology.fresh_rock(1), :middle, 2, [])
+  for at, stream in flow.through(race.rock).streams {
+    expect race.currents[at] == stream.water / 100
+  }
+}
+
+test "widening speeds a drop at once" {
+  var plain = Race(even_rock(2), :middle, 2, [])
+  _ = plain.steer(:down)
+  plain.tick()
+  var widened = copy plain
+  widened.dissolve()
+  expect widened.after_tick().player().progress > plain.after_tick().player().progress
+}

@@ -176,3 +176,11 @@ test "a game that the first release saved still opens" {
   game = opened(json.decode<GameFile>(early_save))
   expect game?.rounds_played == 3 and game?.race is not none
 }
+
+test "a race's currents are those that it began with" {
+  expect is_refused(racing(500), (edit file) => file.current().currents[0] += 1)
+}
+
+test "a drop that hasn't entered a crack is at a sinkhole" {
+  expect is_refused(racing(0), (edit file) => file.current().drops[0].junction = 66)
+}
