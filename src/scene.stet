@@ -81,8 +81,7 @@ fn draw_spring(edit frame: Frame, layout: Layout, game: Game, spring: Spring) {
   name = if spring == game.spring { "[{spring.title}]" } else { "{spring.title}" }
   put_centered(edit frame, (column, layout.rows), "{waves} {name} {waves}", tint.style(bold: true))
 
-  // Rounding up makes it read over 50% just when the spring has more than half.
-  percent = (water * 100).ceil_div(all_rain)
+  percent = percent_shown(water)
   cave = match Survey(game.rock(), spring).best_route()?.acid_needed {
     some(0) => Text("cave open")
     some(acid) => "{acid} to dig"
@@ -90,6 +89,14 @@ fn draw_spring(edit frame: Frame, layout: Layout, game: Game, spring: Spring) {
   }
 
   put_centered(edit frame, (column, layout.rows + 1), "{percent}% · {cave}", tint.style())
+}
+
+fn percent_shown(water: Int) -> Int {
+  // It's rounded up, so **it reads 51% or more just when a spring has over half.**
+  claim (result - 1) * all_rain < water * 100 <= result * all_rain
+  claim (result >= 51) == (2 * water > all_rain)
+
+  (water * 100).ceil_div(all_rain)
 }
 
 fn position(layout: Layout, rock: Rock, drop: Drop) -> Point {

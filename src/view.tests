@@ -1,5 +1,9 @@
 // A Session runs the view with no terminal.
+import json
 import ./bots
+import ./lattice { Spring }
+import ./rock { Rock, Width }
+import ./samples { worn_rock }
 
 type Screen { app: App = App(1), session: ui.Session = ui.Session.new((80, 24)) }
 
@@ -77,4 +81,36 @@ test "a player with a cave but too little water is sent to another sinkhole" {
   var screen = Screen { app: App.resume(game) }
   expect screen.press("aa").contains("This route is a cave. Tap another sinkhole!")
   expect screen.press("dd").contains("Now dig to take over half of the water.")
+}
+
+fn game_in(rock: Rock) -> Game {
+  json.decode<Game>(`{"hill":1,"spring":"middle","settled":` + json.encode(rock) + "}")
+}
+
+// Returns the springs' percentages as they read, from west to east.
+fn percentages(screen: Str) -> List<Int> {
+  line = screen.lines().first_where(line => line.contains("% ·")) else panic("there's no gauge")
+  line.words().filter_map(word => (try word.strip_suffix("%")).to_int())
+}
+
+test "the screen reads 51%, and the spring runs, at one unit over half and not before" {
+  (widths, water, percent): ([Width; 9], Int, Int) = each(
+    ([6, 6, 8, 9, 9, 8, 6, 9, 3], 4_999, 50),
+    ([6, 8, 6, 6, 7, 6, 5, 9, 7], 5_000, 50),
+    ([5, 7, 8, 6, 9, 3, 6, 9, 4], 5_001, 51),
+  )
+  game = game_in(worn_rock(1, widths))
+  expect game.flow().at_spring(:middle) == water and Survey(game.rock(), :middle).has_cave()
+  var screen = Screen { app: App.resume(game) }
+  expect percentages(screen.text())[1] == percent
+  expect screen.text().contains("Mill Rising runs!") == (percent == 51)
+}
+
+test "each spring shows its own water, as the round began" {
+  var screen = Screen {}
+  before = screen.app.game.flow()
+  expected = Spring.all.map(spring => (before.at_spring(spring) + 99) / 100)
+  expect percentages(screen.press("\r\r")) == expected
+  for _ in 0..500 { screen.app.tick() }
+  expect percentages(screen.text()) == expected
 }
