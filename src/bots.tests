@@ -64,13 +64,15 @@ pub fn played_out(hill: HillNumber, spring: Spring, bot: Bot) -> Game {
   game
 }
 
-// Returns a game on hill 1 that will be won at the next tick.
-pub fn about_to_win() -> Game {
-  var game = Game(1, :middle)
+// Returns a game on hill 1 that will end at the next tick.
+pub fn about_to_end(spring: Spring, bot: Bot) -> Game {
+  var game = Game(1, spring)
   loop {
-    if game.race is none { game.start_round(choose_sinkhole(game, :quick)) }
+    if game.race is none { game.start_round(choose_sinkhole(game, bot)) }
     before = copy game
-    play_tick(edit game, :quick, 0)
-    if game.outcome() == :won { return before }
+    play_tick(edit game, bot, 0)
+    if game.outcome() is not none { return before }
   }
 }
+
+pub fn about_to_win() -> Game { about_to_end(:middle, :quick) }

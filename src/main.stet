@@ -27,15 +27,21 @@ const save_interval = 250ms
 // `saved` is the game that this hill's file holds.
 type State { app: App, saved: Game? }
 
+claim never uses Saves.save except [State.save]
+
 fn open_hill(saves: Saves, hill: HillNumber) -> State {
   saved = saves.load(hill)
   State { app: if saved is some(game) { App.resume(game) } else { App(hill) }, saved }
 }
 
 fn State.save(edit self, saves: Saves) {
+  // However it ended, a finished game is never saved without its picture.
+  claim before Saves.save(_, game) {
+    if game.outcome() is not none { Saves.save_picture(hill: game.hill) returned _ }
+  }
+
   if @app.stage() is :choosing_spring or @saved == some(@app.game) { return }
 
-  // The picture goes first, so that a finished game is never saved without it.
   if @app.stage() is :over(outcome) {
     saves.save_picture(@app.game.hill, view.keepsake(@app, outcome))
   }

@@ -4,7 +4,11 @@ import extra/tui
 import server/scenarios {
   HostProcess, becomes_true, read_file, run_command, set_disk_fault, start_command, write_file,
 }
-import ./bots
+import ./bots { Bot }
+import ./flow
+import ./lattice { Spring }
+import ./picture { Layout }
+import ./rock { Rock }
 
 const first_file = "caves/hill-1.json"
 
@@ -120,6 +124,31 @@ test "the final cave survives a power cut" with scenarios {
     expect saved_game().outcome() == :won
     picture = read_file("caves/hill-1.txt") else panic("there's no picture")
     expect picture.starts_with("Hill 1. Mill Rising runs!") and picture.contains("⣿")
+  })
+}
+
+// Returns whether a saved picture is of this rock. The sinkholes' marks are on a row with no dots.
+fn is_picture_of(saved: Str, rock: Rock) -> Bool {
+  hill = picture.draw_hill(Layout(1, 100, 28), rock, flow.through(rock), :middle).text()
+  saved.lines()[3..30] == hill.lines()[1..28]
+}
+
+test "a win, a loss and a draw each leave a picture of the final widths" with scenarios {
+  (spring, bot, verdict) = each(
+    (Spring.middle, Bot.quick, "Mill Rising runs! Your cave"),
+    (:west, :idle, "Mill Rising runs. A rival's cave"),
+    (:middle, :idle, "The rains have ended"),
+  )
+  is_quitting = each(false, true)
+  ending = bots.about_to_end(spring, bot)
+  on_machine(() => {
+    write_file(first_file, json.encode(ending))
+    process = launch(verdict)
+    if is_quitting { quit(process) } else { scenarios.wait(1s) }
+    saved = read_file("caves/hill-1.txt") else panic("there's no picture")
+    expect saved.starts_with("Hill 1. {verdict}") and saved_game().outcome() is not none
+    expect is_picture_of(saved, saved_game().rock())
+    expect not is_picture_of(saved, Game(1, spring).rock())
   })
 }
 

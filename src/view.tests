@@ -114,3 +114,20 @@ test "each spring shows its own water, as the round began" {
   for _ in 0..500 { screen.app.tick() }
   expect percentages(screen.text()) == expected
 }
+
+fn kept_dots(rock: Rock) -> Int {
+  glyphs = keepsake(App.resume(game_in(rock)), :rains_ended).char_list()
+  glyphs
+    .filter(glyph => glyph is '⠁'..='⣿')
+    .sum(glyph => (Int(glyph) - 0x2800).to_radix(2, 8).count("1"))
+}
+
+test "in the kept picture, each unit of a crack's width adds to it" {
+  var rock = worn_rock(1, [1])
+  at = each(0..10) * (rock.cracks.size - 1) / 9
+  while rock.cracks[at].width < 9 {
+    before = kept_dots(rock)
+    rock.widen(at)
+    expect kept_dots(rock) > before
+  }
+}
