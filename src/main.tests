@@ -183,3 +183,17 @@ test "moving on to the next hill overwrites neither game" with scenarios {
     expect read_file(first_file) == finished
   })
 }
+
+test "a picture whose game was deleted isn't overwritten by a new game" with scenarios {
+  on_machine(() => {
+    write_file("caves/hill-2.txt", "my cave")
+    ended = run_command("--hill 2")
+    expect ended.exit_code == 1 and ended.stderr.contains("hill-2.txt")
+
+    write_file(first_file, json.encode(bots.about_to_win()))
+    process = launch("Mill Rising runs!")
+    press(process, "n", "Can't move on")
+    quit(process)
+    expect read_file("caves/hill-2.txt") == "my cave" and read_file("caves/hill-2.json") is none
+  })
+}

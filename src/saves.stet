@@ -28,9 +28,13 @@ fn hill_of(name: Str) -> HillNumber? {
 }
 
 // Returns none if the hill hasn't been played. A damaged file is a failure, since a new game would
-// be saved over it.
+// be saved over it, and so is a picture whose game has gone.
 pub fn Saves.load(self, hill: HillNumber) -> Game? {
   bytes = io.read("{@folder}/hill-{hill}.json") catch io.Error { reason: :missing, .. } {
+    if io.exists("{@folder}/hill-{hill}.txt") {
+      fail error.other("hill-{hill}.txt has no saved game. Move it to play that hill")
+    }
+
     return none
   }
 
