@@ -3,6 +3,7 @@ import ./drop { Refusal }
 import ./game { Game, Outcome }
 import ./geology { HillNumber }
 import ./lattice { Sinkhole, Spring, Turn, sinkhole_count }
+import ./rock { never_narrows }
 import ./survey { Survey }
 
 // Once the player is out, the rivals finish this many times as fast.
@@ -17,6 +18,19 @@ pub type App {
   pub readonly save_problem: Text? = none,
   is_choosing_spring: Bool = false,
 }
+  // Once the spring is chosen, no key starts the game again, narrows a crack or alters an ending.
+  claim every method {
+    if not (old self).is_choosing_spring {
+      not @is_choosing_spring
+        and @game.hill == (old self).game.hill
+        and @game.spring == (old self).game.spring
+        and never_narrows((old self).game.rock(), @game.rock())
+    }
+  }
+
+  claim every method {
+    if (old self).stage() is :over(_) { @game == (old self).game }
+  }
 
 pub type Stage = choosing_spring | choosing_sinkhole | racing | over(Outcome)
 
