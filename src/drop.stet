@@ -47,7 +47,11 @@ pub fn Drop.outlet(self) -> Spring? {
 }
 
 // Returns whether it has come out of its own spring.
-pub fn Drop.is_home(self) -> Bool { @is_at_junction() and @junction == @goal.junction }
+pub fn Drop.is_home(self) -> Bool {
+  claim result == (@outlet() == some(@goal))
+
+  @is_at_junction() and @junction == @goal.junction
+}
 
 // Chooses the turn to take at `junction`. Returns false if no crack leads that way.
 pub fn Drop.steer(edit self, rock: Rock, turn: Turn) -> Bool {

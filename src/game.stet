@@ -102,10 +102,11 @@ pub fn Game.is_consistent(self) -> Bool {
   current.is_consistent(@settled)
 }
 
-// Whether the rounds that have ended could have turned `fresh` into the game's rock.
+// Whether the rounds that have ended could have turned `fresh` into the game's rock, with 11 acid
+// in the first and 14 in each of the others.
 spec fn is_worn_from(game: Game, fresh: Rock) -> Bool {
   never_narrows(fresh, game.settled)
-    and total_width(game.settled) - total_width(fresh) <= most_acid(game.rounds_played)
+    and total_width(game.settled) - total_width(fresh) <= max(14 * game.rounds_played - 3, 0)
 }
 
 // The first round hands out 5 + 3 + 3, and each later one up to 2 + 1 more for the places.
