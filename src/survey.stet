@@ -41,7 +41,6 @@ pub fn Survey.new(rock: Rock, spring: Spring) -> Survey {
   var ways: List<Way?> = List.filled(junction_count, none)
   ways[spring.junction] = Way { first_crack: none, acid_needed: 0, tightness: 0 }
   for at, crack in reverse rock.cracks {
-    invariant ways.size == junction_count
     invariant every junction in 0..junction_count {
       if ways[junction] is some(way) { way.acid_needed >= 0 }
     }
