@@ -31,6 +31,16 @@ fn launch(expected: Str, arguments: Str = "") -> HostProcess {
   process
 }
 
+// Returns within 10 ms of the text being shown, where `becomes_true` can take 400.
+fn shows_soon(process: HostProcess, text: Str) -> Bool {
+  for _ in 0..100 {
+    if screen_text(process).contains(text) { return true }
+    scenarios.wait(10ms)
+  }
+
+  false
+}
+
 fn quit(process: HostProcess) {
   process.type_text("q")
   expect process.wait_for_exit(1s) == 0
@@ -195,5 +205,24 @@ test "a picture whose game was deleted isn't overwritten by a new game" with sce
     press(process, "n", "Can't move on")
     quit(process)
     expect read_file("caves/hill-2.txt") == "my cave" and read_file("caves/hill-2.json") is none
+  })
+}
+
+test "a kill just as the screen says that the cave is saved doesn't lose it" with scenarios {
+  on_machine(() => {
+    write_file(first_file, json.encode(bots.about_to_win()))
+    process = start_command("", has_terminal: true)
+    expect shows_soon(process, "Your cave is saved")
+    process.signal(:kill)
+    expect saved_game().outcome() == :won and read_file("caves/hill-1.txt") is not none
+  })
+}
+
+test "a finished game whose picture has gone gets it back" with scenarios {
+  on_machine(() => {
+    write_file(first_file, json.encode(bots.played_out(1, :middle, :quick)))
+    quit(launch("Your cave is saved"))
+    saved = read_file("caves/hill-1.txt") else panic("there's no picture")
+    expect is_picture_of(saved, saved_game().rock())
   })
 }
