@@ -2,7 +2,8 @@
 import json
 import extra/tui
 import server/scenarios {
-  HostProcess, becomes_true, read_file, run_command, set_disk_fault, start_command, write_file,
+  DiskFault, HostProcess, becomes_true, read_file, run_command, set_disk_fault, start_command,
+  write_file,
 }
 import ./bots { Bot }
 import ./flow
@@ -225,4 +226,31 @@ test "a finished game whose picture has gone gets it back" with scenarios {
     saved = read_file("caves/hill-1.txt") else panic("there's no picture")
     expect is_picture_of(saved, saved_game().rock())
   })
+}
+
+test "whatever the disk does, the screen says that the cave is saved just when it is"
+    with scenarios {
+  game = each(bots.about_to_win(), bots.played_out(1, :west, :idle))
+  fault: DiskFault = each(:ok, :full, :slow(100ms), :error_after(each(0..4)))
+  key = each("", "n")
+  on_machine(() => {
+    write_file(first_file, json.encode(game))
+    set_disk_fault(fault, optional: true)
+    process = start_command("", has_terminal: true)
+    for step in 0..50 {
+      if step == 3 { process.type_text(key) }
+      if step == 20 { set_disk_fault(:ok) }
+      scenarios.wait(30ms)
+      if has_left_hill_or_saved(process) { break }
+    }
+
+    expect has_left_hill_or_saved(process)
+    scenarios.power_loss()
+    expect saved_game().outcome() is not none and read_file("caves/hill-1.txt") is not none
+  })
+}
+
+fn has_left_hill_or_saved(process: HostProcess) -> Bool {
+  screen = screen_text(process)
+  screen.contains("Your cave is saved") or screen.contains("Hill 2")
 }
