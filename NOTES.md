@@ -23,6 +23,7 @@
 - Percentages are rounded up, so 51% always means more than half, and they may add up to over 100.
 - The game is saved after each round, and on quitting or a signal, even in mid-race. If it's killed outright, it goes back to the last save.
 - A finished hill stays finished, whether won, lost or drawn. To play it again, use another folder. If its game is deleted and its picture isn't, the hill won't open until the picture is moved.
+- A finished game whose picture has gone gets a new one when it's opened.
 - A save that fails is shown and tried again. Only one copy of the program can use a folder at a time.
 - A damaged file is refused and left alone. So is one that breaks the rules: its cracks have to be its hill's own, no narrower than they were, and no wider than the acid allows.
 - The race stands still while the window is too small.

@@ -16,6 +16,8 @@ pub type App {
   pub readonly notice: Text = "",
   pub readonly is_paused: Bool = false,
   pub readonly save_problem: Text? = none,
+  // Whether the finished game and its picture are both on the disk.
+  pub readonly is_cave_saved: Bool = false,
   is_choosing_spring: Bool = false,
 }
   // Once the spring is chosen, no key starts the game again, narrows a crack or alters an ending.
@@ -93,6 +95,8 @@ pub fn App.tick(edit self) {
 }
 
 pub fn App.set_save_problem(edit self, take problem: Text?) { @save_problem = problem }
+
+pub fn App.mark_cave_saved(edit self) { @is_cave_saved = true }
 
 pub fn App.dismiss_notice(edit self) { @notice.clear() }
 

@@ -31,7 +31,17 @@ claim never uses Saves.save except [State.save]
 
 fn open_hill(saves: Saves, hill: HillNumber) -> State {
   saved = saves.load(hill)
-  State { app: if saved is some(game) { App.resume(game) } else { App(hill) }, saved }
+  var app = if saved is some(game) { App.resume(game) } else { App(hill) }
+  if app.stage() is :over(_) and saves.has_picture(hill) { app.mark_cave_saved() }
+  State { app, saved }
+}
+
+fn State.is_saved(self) -> Bool {
+  match @app.stage() {
+    :choosing_spring => true
+    :choosing_sinkhole | :racing => @saved == some(@app.game)
+    :over(_) => @app.is_cave_saved
+  }
 }
 
 fn State.save(edit self, saves: Saves) {
@@ -40,7 +50,7 @@ fn State.save(edit self, saves: Saves) {
     if game.outcome() is not none { Saves.save_picture(hill: game.hill) returned _ }
   }
 
-  if @app.stage() is :choosing_spring or @saved == some(@app.game) { return }
+  if @is_saved() { return }
 
   if @app.stage() is :over(outcome) {
     saves.save_picture(@app.game.hill, view.keepsake(@app, outcome))
@@ -48,12 +58,14 @@ fn State.save(edit self, saves: Saves) {
 
   saves.save(@app.game)
   @saved = @app.game
+  if @app.stage() is :over(_) { @app.mark_cave_saved() }
   @app.set_save_problem(none)
 }
 
 // Play goes on after a failure, and the save is tried again.
 fn autosave(edit state: State, saves: Saves) {
-  is_due = state.app.game.rounds_played > (state.saved?.rounds_played else 0)
+  has_new_round = state.app.game.rounds_played > (state.saved?.rounds_played else 0)
+  is_due = has_new_round or (state.app.stage() is :over(_) and not state.is_saved())
   if is_due and ui.every("save", save_interval) {
     state.save(saves) catch e { state.app.set_save_problem("Not saved: {e}") }
   }

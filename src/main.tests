@@ -235,8 +235,9 @@ test "whatever the disk does, the screen says that the cave is saved just when i
   key = each("", "n")
   on_machine(() => {
     write_file(first_file, json.encode(game))
-    set_disk_fault(fault, optional: true)
     process = start_command("", has_terminal: true)
+    expect shows_soon(process, "Hill 1")
+    set_disk_fault(fault, optional: true)
     for step in 0..50 {
       if step == 3 { process.type_text(key) }
       if step == 20 { set_disk_fault(:ok) }

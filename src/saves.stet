@@ -31,7 +31,7 @@ fn hill_of(name: Str) -> HillNumber? {
 // be saved over it, and so is a picture whose game has gone.
 pub fn Saves.load(self, hill: HillNumber) -> Game? {
   bytes = io.read("{@folder}/hill-{hill}.json") catch io.Error { reason: :missing, .. } {
-    if io.exists("{@folder}/hill-{hill}.txt") {
+    if @has_picture(hill) {
       fail error.other("hill-{hill}.txt has no saved game. Move it to play that hill")
     }
 
@@ -48,6 +48,8 @@ pub fn Saves.load(self, hill: HillNumber) -> Game? {
 
   game
 }
+
+pub fn Saves.has_picture(self, hill: HillNumber) -> Bool { io.exists("{@folder}/hill-{hill}.txt") }
 
 pub fn Saves.save(self, game: Game) {
   io.save("{@folder}/hill-{game.hill}.json", json.encode(game))

@@ -79,16 +79,21 @@ fn draw(app: App) {
     if app.save_problem is some(problem) {
       ui.label(problem, style: palette.alarm.style(), align: :center)
     } else {
-      ui.label(key_help(app.stage()), style: palette.faint.style(), align: :center)
+      ui.label(
+        key_help(app.stage(), app.is_cave_saved),
+        style: palette.faint.style(),
+        align: :center,
+      )
     }
   })
 }
 
-table key_help(stage: Stage) -> Str {
-  :choosing_spring   => "← → spring   Enter choose   ? how to play   q quit"
-  :choosing_sinkhole => "← → sinkhole   Enter start the race   ? how to play   q quit"
-  :racing            => "← ↓ → turn   Space dissolve   p pause   q quit"
-  :over(_)           => "Your cave is saved.   n next hill   q quit"
+table key_help(stage: Stage, is_cave_saved: Bool) -> Str {
+  :choosing_spring   | _     => "← → spring   Enter choose   ? how to play   q quit"
+  :choosing_sinkhole | _     => "← → sinkhole   Enter start the race   ? how to play   q quit"
+  :racing            | _     => "← ↓ → turn   Space dissolve   p pause   q quit"
+  :over(_)           | false => "Saving your cave…"
+  :over(_)           | true  => "Your cave is saved.   n next hill   q quit"
 }
 
 fn status(app: App) -> List<Run> {
