@@ -255,3 +255,17 @@ fn has_left_hill_or_saved(process: HostProcess) -> Bool {
   screen = screen_text(process)
   screen.contains("Your cave is saved") or screen.contains("Hill 2")
 }
+
+test "a game whose folder was moved doesn't save into the one that took its place" with scenarios {
+  on_machine(() => {
+    first = launch("Which spring")
+    press(first, "a\r", "You carry")
+    scenarios.main_host().run_function(() => io.rename("caves", "old"))
+    second = launch("Which spring")
+    press(second, "d\r", "You carry")
+    quit(second)
+    quit(first)
+    expect saved_game().spring == :east
+    quit(launch("[Alder Well]", "--folder old"))
+  })
+}
