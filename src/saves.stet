@@ -5,12 +5,13 @@ import json
 import ./game { Game }
 import ./geology { HillNumber }
 
-// While one of these exists, no other copy of the program can use the folder.
-pub type Saves { folder: Path, _lock: io.Lock }
+// While one of these exists, no other copy of the program can use the folder. It's held open, so
+// that saves go to the folder that's locked even if that's moved.
+pub type Saves { folder: io.Folder, _lock: io.Lock }
 
-pub fn Saves.open(folder: Path) -> Saves {
-  io.make_folders(folder)
-  lock = io.lock("{folder}/", 0s) catch io.Error { reason: :busy, .. } {
+pub fn Saves.open(path: Path) -> Saves {
+  folder = io.Folder.open_or_create(path)
+  lock = folder.lock(0s) catch io.Error { reason: :busy, .. } {
     fail error.other("another game is using that folder")
   }
 
@@ -19,7 +20,7 @@ pub fn Saves.open(folder: Path) -> Saves {
 
 // Returns the highest hill that has a saved game.
 pub fn Saves.last_hill(self) -> HillNumber? {
-  io.list_names(@folder).filter_map(name => hill_of(name)).max()
+  @folder.list_names().filter_map(name => hill_of(name)).max()
 }
 
 fn hill_of(name: Str) -> HillNumber? {
@@ -30,7 +31,7 @@ fn hill_of(name: Str) -> HillNumber? {
 // Returns none if the hill hasn't been played. A damaged file is a failure, since a new game would
 // be saved over it, and so is a picture whose game has gone.
 pub fn Saves.load(self, hill: HillNumber) -> Game? {
-  bytes = io.read("{@folder}/hill-{hill}.json") catch io.Error { reason: :missing, .. } {
+  bytes = @folder.read("hill-{hill}.json") catch io.Error { reason: :missing, .. } {
     if @has_picture(hill) {
       fail error.other("hill-{hill}.txt has no saved game. Move it to play that hill")
     }
@@ -49,12 +50,10 @@ pub fn Saves.load(self, hill: HillNumber) -> Game? {
   game
 }
 
-pub fn Saves.has_picture(self, hill: HillNumber) -> Bool { io.exists("{@folder}/hill-{hill}.txt") }
+pub fn Saves.has_picture(self, hill: HillNumber) -> Bool { @folder.exists("hill-{hill}.txt") }
 
-pub fn Saves.save(self, game: Game) {
-  io.save("{@folder}/hill-{game.hill}.json", json.encode(game))
-}
+pub fn Saves.save(self, game: Game) { @folder.save("hill-{game.hill}.json", json.encode(game)) }
 
 pub fn Saves.save_picture(self, hill: HillNumber, picture: Str) {
-  io.save("{@folder}/hill-{hill}.txt", picture)
+  @folder.save("hill-{hill}.txt", picture)
 }
