@@ -269,3 +269,27 @@ test "a game whose folder was moved doesn't save into the one that took its plac
     quit(launch("[Alder Well]", "--folder old"))
   })
 }
+
+test "an earlier save that's put back can't be played over its hill's final cave" with scenarios {
+  on_machine(() => {
+    write_file("caves/hill-1.txt", "my cave")
+    write_file(first_file, json.encode(bots.about_to_win()))
+    process = start_command("", has_terminal: true)
+    scenarios.wait(1s)
+    expect read_file("caves/hill-1.txt") == "my cave"
+    expect process.exit_code() == 1
+  })
+}
+
+test "a finished game that's copied in during play isn't saved over" with scenarios {
+  finished = json.encode(bots.played_out(1, :middle, :quick))
+  on_machine(() => {
+    process = launch("Which spring")
+    press(process, "a\r", "You carry")
+    write_file(first_file, finished)
+    process.type_text("q")
+    exit_code = process.wait_for_exit(1s)
+    expect read_file(first_file) == finished
+    expect exit_code == 1
+  })
+}
