@@ -29,6 +29,9 @@ type State { app: App, saved: Game? }
 
 claim never uses Saves.save except [State.save]
 
+// **No picture is ever replaced or removed.** Only a game's file can be, and `Saves.save` says when.
+claim never uses files except [files.read, Saves.open, Saves.save, io.Folder.save_new]
+
 fn open_hill(saves: Saves, hill: HillNumber) -> State {
   saved = saves.load(hill)
   var app = if saved is some(game) { App.resume(game) } else { App(hill) }

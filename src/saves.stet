@@ -23,6 +23,8 @@ pub fn Saves.last_hill(self) -> HillNumber? {
   @folder.list_names().filter_map(name => hill_of(name)).max()
 }
 
+fn game_file(hill: HillNumber) -> Text { "hill-{hill}.json" }
+
 fn hill_of(name: Str) -> HillNumber? {
   digits = try (try name.strip_prefix("hill-")).strip_suffix(".json")
   HillNumber.of(try digits.to_int())
@@ -31,7 +33,7 @@ fn hill_of(name: Str) -> HillNumber? {
 // Returns none if the hill hasn't been played. A damaged file is a failure, since a new game would
 // be saved over it, and so is a picture whose game has gone.
 pub fn Saves.load(self, hill: HillNumber) -> Game? {
-  bytes = @folder.read("hill-{hill}.json") catch io.Error { reason: :missing, .. } {
+  bytes = @folder.read(game_file(hill)) catch io.Error { reason: :missing, .. } {
     if @has_picture(hill) {
       fail error.other("hill-{hill}.txt has no saved game. Move it to play that hill")
     }
@@ -52,7 +54,17 @@ pub fn Saves.load(self, hill: HillNumber) -> Game? {
 
 pub fn Saves.has_picture(self, hill: HillNumber) -> Bool { @folder.exists("hill-{hill}.txt") }
 
-pub fn Saves.save(self, game: Game) { @folder.save("hill-{game.hill}.json", json.encode(game)) }
+pub fn Saves.save(self, game: Game) {
+  // **It never replaces a finished game with another,** or a file that it couldn't read.
+  claim never uses files except [files.read, io.Folder.save]
+  claim before io.Folder.save(_, name) {
+    name == game_file(game.hill)
+      and last Saves.load(hill: game.hill) returned found
+      and (if found is some(there) { there.outcome() is none or there == game })
+  }
+
+  @folder.save(game_file(game.hill), json.encode(game))
+}
 
 pub fn Saves.save_picture(self, hill: HillNumber, picture: Str) {
   @folder.save("hill-{hill}.txt", picture)
