@@ -22,7 +22,7 @@
 - A hill's number always gives the same cracks. Each spring starts with at least 28% of the water, and can be reached from at least four sinkholes.
 - Percentages are rounded up, so 51% always means more than half, and they may add up to over 100.
 - The game is saved after each round, and on quitting or a signal, even in mid-race. If it's killed outright, it goes back to the last save.
-- A finished hill stays finished, whether won, lost or drawn. To play it again, use another folder. If its game is deleted and its picture isn't, the hill won't open until the picture is moved.
+- A finished hill stays finished, whether won, lost or drawn. To play it again, use another folder. If its game is deleted or put back to an earlier round, and its picture is still there, the hill won't open until the picture is moved. If another finished game, a picture or a damaged file turns up for a hill during play, saving fails until that's moved.
 - A finished game whose picture has gone gets a new one when it's opened.
 - A save that fails is shown and tried again. Only one copy of the program can use a folder at a time. If the folder is moved during play, the saves follow it, and if it's deleted they fail. The folder can be a link, but the files in it can't.
 - A damaged file is refused and left alone. So is one that breaks the rules: its cracks have to be its hill's own, no narrower than they were, and no wider than the acid allows.

@@ -29,7 +29,8 @@ type State { app: App, saved: Game? }
 
 claim never uses Saves.save except [State.save]
 
-// **No picture is ever replaced or removed.** Only a game's file can be, and `Saves.save` says when.
+// **No picture is ever replaced or removed.** Only a game's file can be, and `Saves.save` says
+// when.
 claim never uses files except [files.read, Saves.open, Saves.save, io.Folder.save_new]
 
 fn open_hill(saves: Saves, hill: HillNumber) -> State {
@@ -48,20 +49,25 @@ fn State.is_saved(self) -> Bool {
 }
 
 fn State.save(edit self, saves: Saves) {
-  // However it ended, a finished game is never saved without its picture.
-  claim before Saves.save(_, game) {
-    if game.outcome() is not none { Saves.save_picture(hill: game.hill) returned _ }
+  // However it ended, a cave isn't called saved until its game and a picture have been.
+  claim before App.mark_cave_saved(app) {
+    Saves.save(game: app.game) returned _ and Saves.save_picture(hill: app.game.hill) returned _
+  }
+
+  claim before Saves.save_picture(_, hill) {
+    any Saves.save(_, game) returned _ { game.hill == hill and game.outcome() is not none }
   }
 
   if @is_saved() { return }
-
-  if @app.stage() is :over(outcome) {
-    saves.save_picture(@app.game.hill, view.keepsake(@app, outcome))
-  }
-
   saves.save(@app.game)
   @saved = @app.game
-  if @app.stage() is :over(_) { @app.mark_cave_saved() }
+
+  // The picture comes second, since a finished game can draw it again after a crash.
+  if @app.stage() is :over(outcome) {
+    saves.save_picture(@app.game.hill, view.keepsake(@app, outcome))
+    @app.mark_cave_saved()
+  }
+
   @app.set_save_problem(none)
 }
 

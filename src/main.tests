@@ -293,3 +293,20 @@ test "a finished game that's copied in during play isn't saved over" with scenar
     expect exit_code == 1
   })
 }
+
+test "a power cut at any point in the last save leaves a hill that opens and gets its picture"
+    with scenarios {
+  syncs = each(0..6)
+  on_machine(() => {
+    write_file(first_file, json.encode(bots.about_to_win()))
+    process = start_command("", has_terminal: true)
+    expect shows_soon(process, "Hill 1")
+    set_disk_fault(:error_after(syncs), optional: true)
+    scenarios.wait(400ms)
+    scenarios.power_loss()
+    set_disk_fault(:ok)
+    quit(launch("Your cave is saved"))
+    saved = read_file("caves/hill-1.txt") else panic("there's no picture")
+    expect saved_game().outcome() == :won and is_picture_of(saved, saved_game().rock())
+  })
+}

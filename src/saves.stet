@@ -25,22 +25,26 @@ pub fn Saves.last_hill(self) -> HillNumber? {
 
 fn game_file(hill: HillNumber) -> Text { "hill-{hill}.json" }
 
+fn picture_file(hill: HillNumber) -> Text { "hill-{hill}.txt" }
+
 fn hill_of(name: Str) -> HillNumber? {
   digits = try (try name.strip_prefix("hill-")).strip_suffix(".json")
   HillNumber.of(try digits.to_int())
 }
 
 // Returns none if the hill hasn't been played. A damaged file is a failure, since a new game would
-// be saved over it, and so is a picture whose game has gone.
+// be saved over it, and so is a picture whose finished game has gone.
 pub fn Saves.load(self, hill: HillNumber) -> Game? {
-  bytes = @folder.read(game_file(hill)) catch io.Error { reason: :missing, .. } {
-    if @has_picture(hill) {
-      fail error.other("hill-{hill}.txt has no saved game. Move it to play that hill")
-    }
-
-    return none
+  found = @read_game(hill)
+  if found?.outcome() is none and @has_picture(hill) {
+    fail error.other("hill-{hill}.txt has no finished game. Move it to play that hill")
   }
 
+  found
+}
+
+fn Saves.read_game(self, hill: HillNumber) -> Game? {
+  bytes = @folder.read(game_file(hill)) catch io.Error { reason: :missing, .. } { return none }
   game = json.decode_saved<Game>(bytes) catch e {
     fail error.other("hill-{hill}.json is damaged: {e}")
   }
@@ -52,7 +56,7 @@ pub fn Saves.load(self, hill: HillNumber) -> Game? {
   game
 }
 
-pub fn Saves.has_picture(self, hill: HillNumber) -> Bool { @folder.exists("hill-{hill}.txt") }
+pub fn Saves.has_picture(self, hill: HillNumber) -> Bool { @folder.exists(picture_file(hill)) }
 
 pub fn Saves.save(self, game: Game) {
   // **It never replaces a finished game with another,** or a file that it couldn't read.
@@ -63,9 +67,14 @@ pub fn Saves.save(self, game: Game) {
       and (if found is some(there) { there.outcome() is none or there == game })
   }
 
+  if @load(game.hill) is some(there) and there.outcome() is not none and there != game {
+    fail error.other("hill-{game.hill}.json now holds another game, which is finished")
+  }
+
   @folder.save(game_file(game.hill), json.encode(game))
 }
 
+// A picture that's there already is kept. It may be from a try that was reported as failed.
 pub fn Saves.save_picture(self, hill: HillNumber, picture: Str) {
-  @folder.save("hill-{hill}.txt", picture)
+  @folder.save_new(picture_file(hill), picture) catch io.Error { reason: :exists, .. } {}
 }
