@@ -27,3 +27,45 @@ test "the player's drop doesn't hide a turn's arrow" {
   expect player_of(app).junction == 14
   expect drawn(app, (80, 21)).contains("→")
 }
+
+// Looks for the drop, a sign for each turn, and a digit for each tight place on the route beyond.
+fn expect_readable(app: App, size: (Int, Int)) {
+  hill = drawn(app, size).lines()[..size.1 - spring_rows].join("\n")
+  rock = app.game.rock()
+  survey = Survey(rock, app.game.spring)
+  var digits = suggested_route(app).size
+  expect hill.contains("(●)")
+  for at, crack in rock.cracks {
+    if crack.course.from != player_of(app).junction { continue }
+    mark: Text = if survey.leads_to_spring(crack.course.to) { "{crack.width}" } else { "×" }
+    expect hill.contains("{arrow(crack.course.turn)}{mark}")
+    if mark != "×" and not suggested_route(app).has(at) { digits += 1 }
+  }
+
+  // No two run together into one number.
+  numbers = hill.bytes.split_where(byte => not byte.is_digit())
+  expect numbers.count(number => number.size == 1) == digits
+}
+
+// The scene is most crowded in the smallest windows, which leave it 80 by 21.
+type Columns = Int where 80 <= it <= 100
+type Rows = Int where 21 <= it <= 26
+
+test "every turn's sign can be read, at every junction" (
+  hill: HillNumber,
+  columns: Columns,
+  rows: Rows,
+) {
+  var seen = Set<Int>(), waiting = List.filled_by(sinkhole_count, at => at_sinkhole(hill, at))
+  while waiting.pop() is some(app) {
+    expect_readable(app, (columns, rows))
+    for crack in app.game.rock().cracks {
+      course = crack.course
+      is_new = course.to < lattice.first_spring and not seen.has(course.to)
+      if course.from == player_of(app).junction and is_new {
+        seen.add(course.to)
+        waiting.push(after_turn(app, course.turn))
+      }
+    }
+  }
+}
