@@ -9,7 +9,7 @@ import ./lattice { Sinkhole, Spring, Turn, sinkhole_count }
 import ./palette { chalk, night }
 import ./picture { Layout }
 import ./race { Race }
-import ./rock { Rock, cave_width }
+import ./rock { Course, Rock, cave_width }
 import ./survey { Survey }
 
 const spring_rows = 2
@@ -28,7 +28,10 @@ pub fn draw(edit frame: Frame, app: App) {
   route = suggested_route(app)
   frame.put_frame(0, 0, picture.draw_hill(layout, game.rock(), game.flow(), game.spring, route))
   draw_sinkholes(edit frame, layout, if is_aiming { app.sinkhole } else { none })
-  if is_aiming { draw_tight_places(edit frame, layout, game.rock(), route) }
+  if is_aiming {
+    draw_labels(edit frame, tight_places(layout, game.rock(), route))
+  }
+
   for spring in Spring.all { draw_spring(edit frame, layout, game, spring) }
   if game.race is some(race) { draw_race(edit frame, layout, race, route) }
 }
@@ -59,18 +62,27 @@ fn draw_player(edit frame: Frame, cell: (Int, Int)) {
   put_centered(edit frame, cell, "(●)", night.style(palette.own_water, bold: true))
 }
 
-fn draw_tight_places(edit frame: Frame, layout: Layout, rock: Rock, route: [Size]) {
-  for at in route {
-    crack = rock.cracks[at]
-    if crack.width < cave_width {
-      put_centered(
-        edit frame,
-        layout.along(crack.course, 0.5).cell(),
-        "{crack.width}",
-        chalk.style(bold: true),
-      )
-    }
+// A turn's sign or a crack's width, of one or two characters.
+data Label { cell: (Int, Int), text: Text, style: Style }
+
+// A label that would touch an earlier one moves down until it's clear.
+fn draw_labels(edit frame: Frame, labels: [Label]) {
+  var taken = List<(Int, Int)>()
+  for label in labels {
+    column = label.cell.0
+    var row = label.cell.1
+    while taken.any(other => other.1 == row and (other.0 - column).abs() < 3) { row += 1 }
+    taken.push((column, row))
+    put_centered(edit frame, (column, row), label.text, label.style)
   }
+}
+
+fn tight_places(layout: Layout, rock: Rock, route: [Size]) -> List<Label> {
+  route.map(at => rock.cracks[at]).filter(crack => crack.width < cave_width).map(crack => Label {
+    cell: layout.along(crack.course, 0.5).cell(),
+    text: "{crack.width}",
+    style: chalk.style(bold: true),
+  })
 }
 
 fn draw_spring(edit frame: Frame, layout: Layout, game: Game, spring: Spring) {
@@ -104,17 +116,22 @@ fn position(layout: Layout, rock: Rock, drop: Drop) -> Point {
   layout.along(rock.cracks[at].course, F64(drop.progress) / F64(crack_length))
 }
 
+// A sign is always below its junction's row, where the player's drop can't cover it.
+fn sign_cell(layout: Layout, course: Course) -> (Int, Int) {
+  (column, row) = layout.along(course, 0.7).cell()
+  (column, max(row, layout.point(course.from).cell().1 + 1))
+}
+
 fn draw_race(edit frame: Frame, layout: Layout, race: Race, ahead: [Size]) {
   player = race.player()
   survey = Survey(race.rock, player.goal)
 
-  // The first crack ahead shows its width on its turn's sign.
-  draw_tight_places(edit frame, layout, race.rock, ahead[min(1, ahead.size)..])
   for rival in race.drops[1..] {
     style = night.style(palette.of_spring(rival.goal, player.goal))
     put_centered(edit frame, position(layout, race.rock, rival).cell(), "●", style)
   }
 
+  var signs = List<Label>()
   for turn in Turn.all {
     at = race.rock.exit(player.junction, turn) else continue
     crack = race.rock.cracks[at]
@@ -123,8 +140,10 @@ fn draw_race(edit frame: Frame, layout: Layout, race: Race, ahead: [Size]) {
     tint = if is_astray { palette.alarm } else if is_suggested { chalk } else { palette.faint }
     style = Style { ..tint.style(bold: is_suggested), reverse: player.next_turn == some(turn) }
     sign = if is_astray { "{arrow(turn)}×" } else { "{arrow(turn)}{crack.width}" }
-    put_centered(edit frame, layout.along(crack.course, 0.7).cell(), sign, style)
+    signs.push(Label { cell: sign_cell(layout, crack.course), text: sign, style })
   }
 
+  // The first crack ahead shows its width on its turn's sign.
+  draw_labels(edit frame, signs + tight_places(layout, race.rock, ahead[min(1, ahead.size)..]))
   draw_player(edit frame, position(layout, race.rock, player).cell())
 }
