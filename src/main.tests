@@ -99,6 +99,14 @@ test "it carries on with the highest hill in the folder" with scenarios {
   })
 }
 
+test "a file that's only named like a hill's game isn't carried on with" with scenarios {
+  on_machine(() => {
+    write_file(first_file, json.encode(Game(1, :west)))
+    write_file("caves/hill-007.json", json.encode(Game(1, :west)))
+    quit(launch("Hill 1 "))
+  })
+}
+
 test "two games can't share a folder" with scenarios {
   on_machine(() => {
     first = launch("Which spring")
