@@ -28,6 +28,8 @@ fn game_file(hill: HillNumber) -> Text { "hill-{hill}.json" }
 fn picture_file(hill: HillNumber) -> Text { "hill-{hill}.txt" }
 
 fn hill_of(name: Str) -> HillNumber? {
+  claim if result is some(hill) { name == game_file(hill) }
+
   digits = try (try name.strip_prefix("hill-")).strip_suffix(".json")
   HillNumber.of(try digits.to_int())
 }
