@@ -31,7 +31,8 @@ fn hill_of(name: Str) -> HillNumber? {
   claim if result is some(hill) { name == game_file(hill) }
 
   digits = try (try name.strip_prefix("hill-")).strip_suffix(".json")
-  HillNumber.of(try digits.to_int())
+  hill = try HillNumber.of(try digits.to_int())
+  if name == game_file(hill) { hill } else { none }
 }
 
 // Returns none if the hill hasn't been played. A damaged file is a failure, since a new game would
