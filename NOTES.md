@@ -2,6 +2,8 @@
 
 ## Open questions
 - Must a widened crack always carry more water, or is a larger share of its junction enough? Rule 4 and the way of sharing below don't quite agree. A sinkhole's only crack has nothing to gain, and a trickle's gain is rounded away. Rarely, the water above turns onto a way that leaks more, and the crack loses a little: 1,688 falls to 1,686 (of 10,000) on hill 45, after 42 acid that a search placed (src/flow.tests). The sharing is unchanged, since another would change the cracks that each hill's number gives.
+- Is a drop that waits at a junction still in the crack above? Here it is, until up to 50 ms after it's steered. So a turn and Space pressed together widen the crack behind, and not the one ahead. The alternative is to refuse acid at a junction, where the rivals never use it.
+- Should a race be saved every few seconds? Here it isn't, so a signal that comes while the terminal has stopped taking output, as on a hung connection, loses the race in progress. The terminal library doesn't hand control back then. Saving more often would shrink that loss, but could make a race stutter on a slow disk.
 - SPEC.md doesn't say when a spring "runs". Here it has to get more than half of the hill's water, and have a cave that leads to it from a sinkhole.
 - It doesn't say whether the player can lose. Here a rival's spring can run first, or the rains can end.
 
@@ -21,7 +23,7 @@
 - A cave counts whoever dug it.
 - A hill's number always gives the same cracks. Each spring starts with at least 28% of the water, and can be reached from at least four sinkholes.
 - Percentages are rounded up, so 51% always means more than half, and they may add up to over 100.
-- The game is saved after each round, and on quitting or a signal, even in mid-race. If it's killed outright, it goes back to the last save.
+- The game is saved after each round, and on quitting or a signal, even in mid-race. If it's killed outright, or signaled while its terminal is hung, it goes back to the last save.
 - A finished hill stays finished, whether won, lost or drawn. To play it again, use another folder. If its game is deleted or put back to an earlier round, and its picture is still there, the hill won't open until the picture is moved. If another finished game, a picture or a damaged file turns up for a hill during play, saving fails until that's moved.
 - A finished game whose picture has gone gets a new one when it's opened.
 - A save that fails is shown and tried again. Only one copy of the program can use a folder at a time. If the folder is moved during play, the saves follow it, and if it's deleted they fail. The folder can be a link, but the files in it can't.

@@ -29,8 +29,7 @@ type State { app: App, saved: Game? }
 
 claim never uses Saves.save except [State.save]
 
-// **No picture is ever replaced or removed.** Only a game's file can be, and `Saves.save` says
-// when.
+// **No picture is ever replaced or removed.** Only `Saves.save` replaces anything.
 claim never uses files except [files.read, Saves.open, Saves.save, io.Folder.save_new]
 
 fn open_hill(saves: Saves, hill: HillNumber) -> State {

@@ -250,16 +250,16 @@ test "whatever the disk does, the screen says that the cave is saved just when i
       if step == 3 { process.type_text(key) }
       if step == 20 { set_disk_fault(:ok) }
       scenarios.wait(30ms)
-      if has_left_hill_or_saved(process) { break }
+      if says_saved_or_moved_on(process) { break }
     }
 
-    expect has_left_hill_or_saved(process)
+    expect says_saved_or_moved_on(process)
     scenarios.power_loss()
     expect saved_game().outcome() is not none and read_file("caves/hill-1.txt") is not none
   })
 }
 
-fn has_left_hill_or_saved(process: HostProcess) -> Bool {
+fn says_saved_or_moved_on(process: HostProcess) -> Bool {
   screen = screen_text(process)
   screen.contains("Your cave is saved") or screen.contains("Hill 2")
 }
