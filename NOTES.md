@@ -1,29 +1,28 @@
 # Notes
 
 ## Open questions
-- Must a widened crack always carry more water, or is a larger share of its junction enough? Rule 4 and the way of sharing below don't quite agree. A sinkhole's only crack has nothing to gain, and a trickle's gain is rounded away. Rarely, the water above turns onto a way that leaks more, and the crack loses a little: 1,688 falls to 1,686 (of 10,000) on hill 45, after 42 acid that a search placed (src/flow.tests). The sharing is unchanged, since another would change the cracks that each hill's number gives.
 - Is a drop that waits at a junction still in the crack above? Here it is, until up to 50 ms after it's steered. So a turn and Space pressed together widen the crack behind, and not the one ahead. The alternative is to refuse acid at a junction, where the rivals never use it.
-- Should a race be saved every few seconds? Here it isn't, so a signal that comes while the terminal has stopped taking output, as on a hung connection, loses the race in progress. The terminal library doesn't hand control back then. Saving more often would shrink that loss, but could make a race stutter on a slow disk.
-- SPEC.md doesn't say when a spring "runs". Here it has to get more than half of the hill's water, and have a cave that leads to it from a sinkhole.
-- It doesn't say whether the player can lose. Here a rival's spring can run first, or the rains can end.
 
 ## Rules that must always hold
 1. As much water leaves each junction as enters it, so all the rain comes out at the springs.
 2. A crack never narrows.
 3. A drop widens the rock by no more than the whole units of acid that it carries.
-4. A crack that I widen draws more of the water in later rounds, at its neighbors' cost.
+4. A crack that I widen gets a larger share of its junction in later rounds, where it has a neighbor to take that from.
 5. I win only when my spring has captured the water and has a cave.
 6. My final cave is saved, and no later game overwrites it.
+7. A round that ended a second ago survives the program being killed, if the disk works.
+8. Every game that has been saved so far still opens, even one saved in mid-race.
 
 ## Other rules
 - Fresh cracks are 1 to 3 wide. One that's 9 wide is no longer a tight place, and takes no acid.
 - Each of the five sinkholes gets the same rain, and water only runs downhill. A junction shares its water by how easily each crack, and the easiest way on from it, lets water through. That goes with the cube of the width.
 - Widening speeds a drop at once, but changes the flow only when the round ends, which is when all three drops are out.
 - Acid that isn't spent is lost. A rival carries 3, or 4 after coming second, or 5 after coming first. The player wins a dead heat.
-- A cave counts whoever dug it.
+- A spring runs when it has over half of the water and a cave. A cave counts whoever dug it.
+- I lose if a rival's spring runs first, and draw if the rains end with no spring running.
 - A hill's number always gives the same cracks. Each spring starts with at least 28% of the water, and can be reached from at least four sinkholes.
 - Percentages are rounded up, so 51% always means more than half, and they may add up to over 100.
-- The game is saved after each round, and on quitting or a signal, even in mid-race. If it's killed outright, or signaled while its terminal is hung, it goes back to the last save.
+- The game is saved after each round, and on quitting or a signal, even in mid-race. A race needn't be saved while it runs, so a kill, or a signal while the terminal is hung, can lose that one race.
 - A finished hill stays finished, whether won, lost or drawn. To play it again, use another folder. If its game is deleted or put back to an earlier round, and its picture is still there, the hill won't open until the picture is moved. If another finished game, a picture or a damaged file turns up for a hill during play, saving fails until that's moved.
 - A finished game whose picture has gone gets a new one when it's opened.
 - A save that fails is shown and tried again. Only one copy of the program can use a folder at a time. If the folder is moved during play, the saves follow it, and if it's deleted they fail. The folder can be a link, but the files in it can't.

@@ -140,7 +140,7 @@ test "in a fresh hill, a unit of acid in any crack draws more water" {
   }
 }
 
-// This is where rule 4 and the way of sharing disagree, which is an open question in NOTES.md.
+// This is why rule 4 in NOTES.md promises a larger share, and not more water.
 test "in a contrived hill, widening a junction's only exit turns a little water away" {
   widths = "72313311132262332323322231133311222122362313121312112224311123123722343131222334463321"
     + "132322131551213432133232133334133331332"
