@@ -1,7 +1,7 @@
 // A Session runs the view with no terminal.
 import json
 import ./bots
-import ./lattice { Spring }
+import ./lattice { Junction, Spring, Turn }
 import ./rock { Rock, Width }
 import ./samples { worn_rock }
 
@@ -130,4 +130,72 @@ test "in the kept picture, each unit of a crack's width adds to it" {
     rock.widen(at)
     expect kept_dots(rock) > before
   }
+}
+
+// Returns hill 1's first race for Mill Rising, with the player at the middle sinkhole.
+fn at_sinkhole() -> Screen {
+  var game = Game(1, :middle)
+  game.start_round(2)
+  Screen { app: App.resume(game) }
+}
+
+fn Screen.player(self) -> drop.Drop { @app.game.race?.player() else panic("it's racing") }
+
+fn Screen.is_waiting(edit self) -> Bool { @text().contains("Choose a turn!") }
+
+// Returns the width of the crack that these turns from the middle sinkhole end in.
+fn Screen.width_after(self, turns: [Turn]) -> Width {
+  rock = @app.game.rock()
+  var junction: Junction = 2, width: Width = 1
+  for turn in turns {
+    crack = rock.cracks[rock.exit(junction, turn) else panic("a crack leads that way")]
+    (junction, width) = (crack.course.to, crack.width)
+  }
+
+  width
+}
+
+// Returns the same race, with the player waiting after one turn to the right.
+fn at_junction() -> Screen {
+  var screen = at_sinkhole()
+  _ = screen.press("d")
+  screen.wait(24)
+  expect screen.is_waiting()
+  expect screen.width_after([:right]) == 3 and screen.width_after([:right, :down]) == 1
+  screen
+}
+
+test "at a junction, Space widens the crack above before a turn, and the chosen one after it" {
+  (keys, above, below, acid) = each(("s ", 3, 2, 4), ("\x1b[B ", 3, 2, 4), (" s  ", 4, 3, 2))
+  var screen = at_junction()
+  _ = screen.press(keys)
+  expect screen.width_after([:right]) == above and screen.width_after([:right, :down]) == below
+  expect screen.player().acid == acid
+}
+
+test "at a junction, the second of two quick turns is for the junction below" {
+  var screen = at_junction()
+  _ = screen.press("sa")
+  var turns = List<Turn>()
+  while not screen.is_waiting() {
+    screen.wait(1)
+    at = screen.player().crack else panic("it's underground")
+    turns.push(screen.app.game.rock().cracks[at].course.turn)
+  }
+
+  turns.dedup()
+  expect turns == [:down, :left]
+}
+
+test "after a turn that leads nowhere, the drop goes on waiting in the crack above" {
+  var screen = at_junction()
+  _ = screen.press("d ")
+  screen.wait(2)
+  expect screen.is_waiting() and screen.width_after([:right]) == 4
+}
+
+test "at a sinkhole, a quick turn and Space widen the first crack" {
+  var screen = at_sinkhole()
+  expect not screen.press("d ").contains("Acid only works inside a crack.")
+  expect screen.width_after([:right]) == 4 and screen.player().acid == 4
 }
