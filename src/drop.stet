@@ -55,6 +55,20 @@ pub fn Drop.is_home(self) -> Bool {
 
 // Chooses the turn to take at `junction`. Returns false if no crack leads that way.
 pub fn Drop.steer(edit self, rock: Rock, turn: Turn) -> Bool {
+  claim result == (rock.exit(old @junction, turn) is not none)
+  claim result or self == old self
+
+  // **A waiting drop is in the chosen crack at once,** at its top, with its next turn still to
+  // choose. Any other stays where it is, and only its choice changes.
+  claim if rock.exit(old @junction, turn) is some(chosen) {
+    if (old self).is_at_junction() and old @next_turn is none {
+      below = rock.cracks[chosen].course.to
+      self == Drop { ..old self, crack: chosen, junction: below, progress: 0 }
+    } else {
+      self == Drop { ..old self, next_turn: turn }
+    }
+  }
+
   if rock.exit(@junction, turn) is none { return false }
   @next_turn = turn
   true

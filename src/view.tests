@@ -1,7 +1,8 @@
 // A Session runs the view with no terminal.
 import json
 import ./bots
-import ./lattice { Junction, Spring, Turn }
+import ./geology { HillNumber }
+import ./lattice { Junction, Sinkhole, Spring, Turn }
 import ./rock { Rock, Width }
 import ./samples { worn_rock }
 
@@ -198,4 +199,49 @@ test "at a sinkhole, a quick turn and Space widen the first crack" {
   var screen = at_sinkhole()
   expect not screen.press("d ").contains("Acid only works inside a crack.")
   expect screen.width_after([:right]) == 4 and screen.player().acid == 4
+}
+
+table RaceKey | typed: Str {
+  left        | "a"
+  down        | "s"
+  right       | "d"
+  space       | " "
+}
+
+// Every crack takes more ticks to fall through than this has keys.
+type Roll = List<RaceKey> where it.size <= 6
+
+// Returns a race in which the rivals are out, so that only the player changes the rock.
+fn alone_at(hill: HillNumber, sinkhole: Sinkhole) -> App {
+  var game = Game(hill, :middle)
+  game.start_round(sinkhole)
+  while game.race is some(race) and race.finishers.size < 2 { game.tick() }
+  App.resume(game)
+}
+
+// Falls until the drop needs another turn, or the round ends.
+fn Screen.come_to_rest(edit self) {
+  while @app.stage() is :racing and not @is_waiting() { @wait(1) }
+}
+
+test "from any wait, keys pressed together do what they do when pressed slowly" (
+  hill: HillNumber,
+  sinkhole: Sinkhole,
+  rolls: List<Roll>,
+) {
+  start = alone_at(hill, sinkhole)
+  var quick = Screen { app: start }, slow = Screen { app: start }
+  for roll in rolls {
+    _ = quick.press(roll.map(key => key.typed).join(""))
+    for key in roll {
+      _ = slow.press(key.typed)
+      slow.wait(1)
+    }
+
+    quick.come_to_rest()
+    slow.come_to_rest()
+    expect quick.app.game.rock() == slow.app.game.rock()
+    expect quick.app.game.race?.player() == slow.app.game.race?.player()
+    if quick.app.stage() is not :racing { return }
+  }
 }
