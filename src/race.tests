@@ -112,3 +112,29 @@ test "widening speeds a drop at once" {
   widened.dissolve()
   expect widened.after_tick().player().progress > plain.after_tick().player().progress
 }
+
+// Returns the ticks at which a drop spends acid, and the tick at which it comes out.
+fn timetable(take race: Race, at: Size) -> (List<Int>, Int) {
+  var spent = List<Int>(), ticks = 0
+  while race.drops[at].outlet() is none {
+    acid = race.drops[at].acid
+    if race.player().next_turn is none
+        and rival.choose_turn(race.rock, race.player()) is some(turn) {
+      _ = race.steer(turn)
+    }
+
+    race.tick()
+    ticks += 1
+    if race.drops[at].acid < acid { spent.push(ticks) }
+  }
+
+  (spent, ticks)
+}
+
+// These were recorded from the game. A single tick can decide a place.
+test "each drop keeps its pace, and each rival its timing" {
+  race = Race(geology.fresh_rock(1), :middle, 2, [:west, :east])
+  expect timetable(race, 0) == ([], 168)
+  expect timetable(race, 1) == ([11, 31, 32, 61, 161], 179)
+  expect timetable(race, 2) == ([11, 12, 91, 181], 231)
+}

@@ -2,7 +2,7 @@
 import json { Json }
 import system { FakeDisk }
 import ./bots
-import ./lattice { Spring, Turn }
+import ./lattice { Junction, Spring, Turn }
 import ./rock { Crack }
 
 with Fs, Disk, FileInfo, FileControl = FakeDisk.new()
@@ -175,6 +175,29 @@ const early_save: [u8] = embed "golden/hill-3.json"
 test "a game that the first release saved still opens" {
   game = opened(json.decode<GameFile>(early_save))
   expect game?.rounds_played == 3 and game?.race is not none
+}
+
+// Early releases left a steered drop where it was until the next tick, and could save it there.
+test "a drop that was saved with its turn chosen opens, and takes that turn" {
+  var game = racing(0)
+  turn = each(Turn.right, :down)
+  if turn == :down {
+    _ = game.steer(:right)
+    for _ in 0..30 { game.tick() }
+  }
+
+  var file = file_of(game)
+  file.current().drops[0].next_turn = turn
+  chosen = game.rock().exit(Junction(file.current().drops[0].junction), turn)
+  var again = opened(file) else panic("it's refused")
+  again.tick()
+  expect chosen is not none and again.race?.player().crack == chosen
+}
+
+test "a game that's saved just as the drop is steered opens" {
+  var game = racing(0)
+  expect game.steer(:right)
+  expect opened(file_of(game)) == game
 }
 
 test "a race's currents are those that it began with" {

@@ -245,3 +245,16 @@ test "from any wait, keys pressed together do what they do when pressed slowly" 
     if quick.app.stage() is not :racing { return }
   }
 }
+
+test "a turn that's chosen while falling can be changed, and Space widens the crack above it" {
+  var screen = at_sinkhole()
+  _ = screen.press("d")
+  screen.wait(1)
+  _ = screen.press("s")
+
+  // A drop that has its turn touches the junction for one tick, but doesn't wait there.
+  is_last_moment = each(false, true)
+  while is_last_moment and not screen.player().is_at_junction() { screen.wait(1) }
+  _ = screen.press("a ")
+  expect screen.width_after([:right]) == 4 and screen.player().next_turn == :left
+}
