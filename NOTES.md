@@ -1,7 +1,7 @@
 # Notes
 
 ## Open questions
-- Is a drop that waits at a junction still in the crack above? Here it is, until up to 50 ms after it's steered. So a turn and Space pressed together widen the crack behind, and not the one ahead. The alternative is to refuse acid at a junction, where the rivals never use it.
+None.
 
 ## Rules that must always hold
 1. As much water leaves each junction as enters it, so all the rain comes out at the springs.
@@ -12,10 +12,13 @@
 6. My final cave is saved, and no later game overwrites it.
 7. A round that ended a second ago survives the program being killed, if the disk works.
 8. Every game that has been saved so far still opens, even one saved in mid-race.
+9. At a junction where I'm waiting, my keys act in the order that I press them, however quickly.
 
 ## Other rules
 - Fresh cracks are 1 to 3 wide. One that's 9 wide is no longer a tight place, and takes no acid.
 - Each of the five sinkholes gets the same rain, and water only runs downhill. A junction shares its water by how easily each crack, and the easiest way on from it, lets water through. That goes with the cube of the width.
+- Once I steer a waiting drop, at a junction or a sinkhole, it's in the crack that I chose. The next Space widens that crack, and the next turn is for the junction below it. Space before the turn widens the crack above, and so does Space after a turn that no crack takes.
+- A turn that's chosen while I'm falling can be changed until I've left the junction, and until then Space widens the crack that I'm in.
 - Widening speeds a drop at once, but changes the flow only when the round ends, which is when all three drops are out.
 - Acid that isn't spent is lost. A rival carries 3, or 4 after coming second, or 5 after coming first. The player wins a dead heat.
 - A spring runs when it has over half of the water and a cave. A cave counts whoever dug it.

@@ -21,6 +21,7 @@ pub type Drop {
   // The crack that it's in, which is none until it leaves the sinkhole.
   pub readonly crack: Size? = none,
   pub readonly progress: Progress = crack_length,
+  // The turn that it will take at `junction`, if that was chosen on the way there.
   pub readonly next_turn: Turn? = none,
 }
 
@@ -40,6 +41,11 @@ pub fn Drop.fits(self, rock: Rock) -> Bool {
 }
 
 pub fn Drop.is_at_junction(self) -> Bool { @progress == crack_length }
+
+// Returns whether it has stopped at a sinkhole or a junction, for want of a turn.
+pub fn Drop.is_waiting(self) -> Bool {
+  @is_at_junction() and @next_turn is none and @outlet() is none
+}
 
 // Returns the spring that it has come out of, if its descent is over.
 pub fn Drop.outlet(self) -> Spring? {
@@ -69,9 +75,16 @@ pub fn Drop.steer(edit self, rock: Rock, turn: Turn) -> Bool {
     }
   }
 
-  if rock.exit(@junction, turn) is none { return false }
-  @next_turn = turn
+  at = rock.exit(@junction, turn) else return false
+  if @is_waiting() { @enter(rock, at) } else { @next_turn = turn }
   true
+}
+
+fn Drop.enter(edit self, rock: Rock, at: Size) {
+  @crack = at
+  @junction = rock.cracks[at].course.to
+  @progress = 0
+  @next_turn = none
 }
 
 // Spends a unit of acid on the crack that it's in.
@@ -105,10 +118,7 @@ pub fn Drop.fall(edit self, rock: Rock, currents: [Percent]) {
   if @is_at_junction() {
     turn = @next_turn else return
     entered = rock.exit(@junction, turn) else panic("a drop is only steered into a crack")
-    @crack = entered
-    @junction = rock.cracks[entered].course.to
-    @progress = 0
-    @next_turn = none
+    @enter(rock, entered)
   }
 
   at = @crack else panic("a drop that's between junctions is in a crack")

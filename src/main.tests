@@ -71,7 +71,7 @@ test "Ctrl-C isn't a success, but the game is saved" with scenarios {
 test "after SIGTERM the terminal is put back, and the race carries on where it was" with scenarios {
   on_machine(() => {
     process = launch("Which spring")
-    press(process, "\r\rasd", "This crack is 3 wide")
+    press(process, "\r\rd", "This crack is 3 wide")
     press(process, "  ", "This crack is 5 wide")
     process.signal(:term)
     expect process.wait_for_exit(1s) == 143 and not screen_text(process).contains("Limestone")

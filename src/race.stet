@@ -142,11 +142,11 @@ pub fn Race.after_tick(take self) -> Race {
 
 fn Race.play_rival(edit self, at: Size) {
   edit drop = @drops[at]
+
+  // A rival does one thing in a tick, so it spends no acid as it enters a crack.
   if @beat == 0 and drop.is_at_junction() and rival.choose_turn(@rock, drop) is some(turn) {
     _ = drop.steer(@rock, turn)
-  }
-
-  if rival.wants_to_dissolve(@rock, drop) {
+  } else if rival.wants_to_dissolve(@rock, drop) {
     drop.dissolve(edit @rock) catch _ { panic("a rival only dissolves where it can") }
   }
 }

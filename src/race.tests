@@ -66,15 +66,14 @@ test "coming out of the wrong spring earns no place" {
   expect race.player().outlet() == :middle and not race.finishers.has(:west)
 }
 
-// Returns a race in which each drop is about to enter the last crack before its spring.
+// Returns a race in which each drop is at the top of the last crack before its spring.
 fn neck_and_neck(goal: Spring) -> Race {
   var race = Race(even_rock(9), goal, Int(goal) * 2, [])
   race.currents.fill(0)
   for edit drop in race.drops {
     while rival.choose_turn(race.rock, drop) is some(turn) {
       _ = drop.steer(race.rock, turn)
-      if lattice.neighbor(drop.junction, turn) == drop.goal.junction { break }
-      drop.fall(race.rock, race.currents)
+      if drop.junction == drop.goal.junction { break }
       while not drop.is_at_junction() { drop.fall(race.rock, race.currents) }
     }
   }

@@ -131,9 +131,7 @@ fn advice(app: App) -> Text {
 
 fn race_prompt(app: App) -> Text {
   race = app.game.race else return ""
-  player = race.player()
-  is_waiting = player.is_at_junction() and player.next_turn is none and player.outlet() is none
-  if not is_waiting or not app.notice.is_empty() { return app.notice }
+  if not race.player().is_waiting() or not app.notice.is_empty() { return app.notice }
   at = scene.suggested_route(app).first() else return "Choose a turn! None reaches your spring."
   "Choose a turn! {scene.arrow(race.rock.cracks[at].course.turn)} needs the least digging."
 }
