@@ -318,3 +318,90 @@ test "a power cut at any point in the last save leaves a hill that opens and get
     expect saved_game().outcome() == :won and is_picture_of(saved, saved_game().rock())
   })
 }
+
+// Starts a round and plays it, spending acid. Returns within 100 ms of its end.
+fn play_round(process: HostProcess, round: Int) {
+  // `screen_text` would replay all the output each time, which is slow over a whole race.
+  var pane = tui.Pane.new(80, 24, 0), shown = 0
+  process.type_text("\r")
+  for _ in 0..300 {
+    // One of these turns is always open.
+    process.type_text("dsa ")
+    scenarios.wait(100ms)
+    output = process.terminal_output()
+    _ = pane.push(output.bytes[shown..])
+    shown = output.size
+    if pane.frame(0).text().contains("Round {round + 1} of") { return }
+  }
+
+  panic("the round didn't end")
+}
+
+test "a second after any round, a kill loses none of its widths, percentages or acid"
+    with scenarios {
+  rounds = each(1, 2)
+  on_machine(() => {
+    process = launch("Which spring")
+    press(process, "\r", "You carry")
+    for round in 1..=rounds { play_round(process, round) }
+    scenarios.wait(900ms)
+    before = screen_text(process)
+    process.signal(:kill)
+    expect screen_text(launch("Round {rounds + 1} of")) == before
+  })
+}
+
+test "a round on the next hill survives a kill too" with scenarios {
+  on_machine(() => {
+    write_file(first_file, json.encode(bots.played_out(1, :middle, :quick)))
+    process = launch("Your cave is saved")
+    press(process, "n\r", "You carry")
+    play_round(process, 1)
+    scenarios.wait(900ms)
+    process.signal(:kill)
+    _ = launch("Hill 2 · Round 2 of")
+  })
+}
+
+// Returns a game on hill 1 in which that round will end at the next tick.
+fn about_to_end_round(round: Int) -> Game {
+  var game = Game(1, :middle)
+  for _ in 1..round { bots.play_round(edit game, :idle) }
+  game.start_round(2)
+  while game.race is some(race) and not race.after_tick().is_over() {
+    bots.play_tick(edit game, :idle, 0)
+  }
+
+  game
+}
+
+type Pastime = resting | pausing | racing_again | holding_a_key | shrinking_the_window
+
+test "a round survives a kill, whatever the player does in the second after it" with scenarios {
+  (round, pastime) = (each(1, 15), each(Pastime.all))
+  start = about_to_end_round(round)
+  var ended = copy start
+  ended.tick()
+  on_machine(() => {
+    write_file(first_file, json.encode(start))
+    process = start_command("", has_terminal: true)
+    expect shows_soon(process, "Round {round + 1} of")
+    match pastime {
+      :pausing => process.type_text("p")
+      :racing_again => process.type_text("\r")
+      :shrinking_the_window => process.resize(60, 10)
+      :resting | :holding_a_key => {}
+    }
+
+    for _ in 0..33 {
+      if pastime is :holding_a_key { process.type_text("a") }
+      scenarios.wait(30ms)
+    }
+
+    process.signal(:kill)
+    saved = saved_game()
+    expect saved.rounds_played == round and saved.last_finishers == ended.last_finishers
+    expect saved.flow() == ended.flow()
+    _ = launch("Round {round + 1} of")
+  })
+}
