@@ -20,6 +20,7 @@ None.
 - Once I steer a waiting drop, at a junction or a sinkhole, it's in the crack that I chose. The next Space widens that crack, and the next turn is for the junction below it. Space before the turn widens the crack above, and so does Space after a turn that no crack takes.
 - A turn that's chosen while I'm falling can be changed until I've left the junction, and until then Space widens the crack that I'm in.
 - Widening speeds a drop at once, but changes the flow only when the round ends, which is when all three drops are out.
+- Once my drop is out, and not before, the race runs four times as fast.
 - Acid that isn't spent is lost. A rival carries 3, or 4 after coming second, or 5 after coming first. The player wins a dead heat.
 - A spring runs when it has over half of the water and a cave. A cave counts whoever dug it.
 - I lose if a rival's spring runs first, and draw if the rains end with no spring running.

@@ -90,6 +90,12 @@ table explanation(refusal: Refusal) -> Str {
 }
 
 pub fn App.tick(edit self) {
+  // **The race doesn't speed up while the player is still in it.**
+  claim if old @game.race is some(before) and before.player().outlet() is none {
+    spec after = before.after_tick()
+    if after.is_over() { @game.race is none } else { @game.race == some(after) }
+  }
+
   is_out = @game.race is some(race) and race.player().outlet() is not none
   for _ in 0..(if is_out { fast_forward } else { 1 }) { @game.tick() }
 }

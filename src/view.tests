@@ -258,3 +258,35 @@ test "a turn that's chosen while falling can be changed, and Space widens the cr
   _ = screen.press("a ")
   expect screen.width_after([:right]) == 4 and screen.player().next_turn == :left
 }
+
+// Lets time pass in steps that are shorter than a tick, and don't depend on its length.
+fn Screen.pass_time(edit self, time: Duration) {
+  for _ in 0..time.ms() / 10 {
+    @session.advance(10ms)
+    _ = @text()
+  }
+}
+
+test "the first crack takes about a second" {
+  var screen = at_sinkhole()
+  _ = screen.press("d")
+  screen.pass_time(800ms)
+  expect not screen.player().is_at_junction() and not screen.is_waiting()
+  screen.pass_time(400ms)
+  expect screen.player().is_at_junction() and screen.is_waiting()
+}
+
+test "the race runs four times as fast once the player is out, and not before" {
+  var screen = at_sinkhole(), fast_ticks = 0
+  while screen.app.game.race is some(race) {
+    is_out = race.player().outlet() is not none
+    if race.player().is_waiting() { _ = screen.press("dsa") }
+    var expected = copy screen.app.game
+    for _ in 0..(if is_out { 4 } else { 1 }) { expected.tick() }
+    screen.wait(1)
+    expect screen.app.game == expected
+    if is_out { fast_ticks += 1 }
+  }
+
+  expect fast_ticks > 1
+}
