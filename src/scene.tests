@@ -69,3 +69,14 @@ test "every turn's sign can be read, at every junction" (
     }
   }
 }
+
+test "the numbers on the suggested route are its widths, from the top down" (
+  hill: HillNumber,
+  spring: Spring,
+) {
+  app = App.resume(Game(hill, spring))
+  rock = app.game.rock()
+  widths = Survey(rock, spring).cracks_from(app.sinkhole).map(at => "{rock.cracks[at].width}")
+  above_springs = drawn(app, (100, 40)).lines()[..40 - spring_rows].join("")
+  expect above_springs.bytes.filter(byte => byte.is_digit()).utf8() == widths.join("")
+}

@@ -84,8 +84,8 @@ test "a player with a cave but too little water is sent to another sinkhole" {
   expect screen.press("dd").contains("Now dig to take over half of the water.")
 }
 
-fn game_in(rock: Rock) -> Game {
-  json.decode<Game>(`{"hill":1,"spring":"middle","settled":` + json.encode(rock) + "}")
+fn game_in(rock: Rock, spring: Spring = :middle) -> Game {
+  json.decode<Game>(`{"hill":1,"spring":"` + spring.name + `","settled":` + json.encode(rock) + "}")
 }
 
 // Returns the springs' percentages as they read, from west to east.
@@ -133,9 +133,9 @@ test "in the kept picture, each unit of a crack's width adds to it" {
   }
 }
 
-// Returns hill 1's first race for Mill Rising, with the player at the middle sinkhole.
-fn at_sinkhole() -> Screen {
-  var game = Game(1, :middle)
+// Returns hill 1's first race, with the player at the middle sinkhole.
+fn at_sinkhole(spring: Spring = :middle) -> Screen {
+  var game = Game(1, spring)
   game.start_round(2)
   Screen { app: App.resume(game) }
 }
@@ -289,4 +289,72 @@ test "the race runs four times as fast once the player is out, and not before" {
   }
 
   expect fast_ticks > 1
+}
+
+// Returns what's written under each spring's name, from west to east.
+fn gauges(screen: Str) -> List<Text> {
+  line = screen.lines().first_where(line => line.contains("% ·")) else panic("there's no gauge")
+  line.split_text("  ").filter(part => not part.is_blank()).map(part => Text(part.trim()))
+}
+
+test "hill 1's springs start with these numbers" {
+  expect gauges(Screen {}.press("\r")) == ["29% · 25 to dig", "42% · 26 to dig", "31% · 33 to dig"]
+}
+
+fn expect_true_gauges(edit screen: Screen) {
+  game = screen.app.game
+  expect gauges(screen.text()) == Spring.all.map(spring => {
+    acid = Survey(game.rock(), spring).routes().map(route => route.acid_needed).min()
+      else panic("a hill has a route to every spring")
+    cave: Text = if acid == 0 { "cave open" } else { "{acid} to dig" }
+    "{(game.flow().at_spring(spring) + 99) / 100}% · {cave}"
+  })
+}
+
+test "each spring shows its own water and digging, before a race and during it" (
+  widths: List<Width>,
+  spring: Spring,
+) {
+  var screen = Screen { app: App.resume(game_in(worn_rock(1, widths), spring)) }
+  expect_true_gauges(edit screen)
+  _ = screen.press("\r")
+  for _ in 0..100 { screen.app.tick() }
+  expect_true_gauges(edit screen)
+}
+
+// Chooses each turn as soon as the drop has taken the one before, and plays to the round's end.
+fn Screen.descend(edit self, keys: Str) {
+  for key in keys.chars {
+    while @player().next_turn is not none { @wait(1) }
+    _ = @press("{key}")
+  }
+
+  @come_to_rest()
+}
+
+test "the player is told their place, and the acid that the next round gives them" {
+  (spring, delay, rivals_out, told, acid) = each(
+    (Spring.middle, 0, 0, "First! You carry 7 acid.", 7),
+    (:middle, 30, 0, "Second. You carry 6 acid.", 6),
+    (:middle, 300, 2, "Last. You carry 5 acid.", 5),
+    (:west, 0, 0, "Wrong spring. You carry 5 acid.", 5),
+  )
+  var screen = at_sinkhole(spring)
+  _ = screen.text()
+  screen.wait(delay)
+  expect screen.app.game.race?.finishers.size == rivals_out
+
+  // These turns lead to Mill Rising.
+  screen.descend("dsasdas")
+  expect screen.text().contains(told)
+  expect screen.press("\r").contains("Acid {"●".repeat(acid)}{"·".repeat(7 - acid)} ")
+  expect screen.player().acid == acid
+}
+
+test "whichever spring is the player's, it's their own place that they're told" {
+  var game = Game(1, each(Spring.all))
+  bots.play_round(edit game, each(:quick, :slow))
+  place = game.last_finishers.find(game.spring) else panic("these bots find their spring")
+  told = ["First! You carry 7 acid.", "Second. You carry 6 acid.", "Last. You carry 5 acid."]
+  expect Screen { app: App.resume(game) }.text().contains(told[place])
 }
