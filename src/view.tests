@@ -211,6 +211,9 @@ table RaceKey | typed: Str {
 // Every crack takes more ticks to fall through than this has keys.
 type Roll = List<RaceKey> where it.size <= 6
 
+// A descent has at most 10 waits, so this leaves room for rolls that go nowhere.
+type Rolls = List<Roll> where it.size <= 40
+
 // Returns a race in which the rivals are out, so that only the player changes the rock.
 fn alone_at(hill: HillNumber, sinkhole: Sinkhole) -> App {
   var game = Game(hill, :middle)
@@ -221,13 +224,13 @@ fn alone_at(hill: HillNumber, sinkhole: Sinkhole) -> App {
 
 // Falls until the drop needs another turn, or the round ends.
 fn Screen.come_to_rest(edit self) {
-  while @app.stage() is :racing and not @is_waiting() { @wait(1) }
+  while @app.stage() is :racing and not @player().is_waiting() { @app.tick() }
 }
 
 test "from any wait, keys pressed together do what they do when pressed slowly" (
   hill: HillNumber,
   sinkhole: Sinkhole,
-  rolls: List<Roll>,
+  rolls: Rolls,
 ) {
   start = alone_at(hill, sinkhole)
   var quick = Screen { app: start }, slow = Screen { app: start }
