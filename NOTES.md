@@ -13,12 +13,23 @@ None.
 7. A round that ended a second ago survives the program being killed, if the disk works.
 8. Every game that has been saved so far still opens, even one saved in mid-race.
 9. At a junction where I'm waiting, my keys act in the order that I press them, however quickly.
+10. A forecast is exactly what my spring would show if its marks, and nothing else, were dug.
+11. The marks never add up to more acid than I have.
+12. Showing or switching plans never changes the rock, my acid or the race.
 
 ## Other rules
 - Fresh cracks are 1 to 3 wide. One that's 9 wide is no longer a tight place, and takes no acid.
 - Each of the five sinkholes gets the same rain, and water only runs downhill. A junction shares its water by how easily each crack, and the easiest way on from it, lets water through. That goes with the cube of the width.
 - Once I steer a waiting drop, at a junction or a sinkhole, it's in the crack that I chose. The next Space widens that crack, and the next turn is for the junction below it. Space before the turn widens the crack above, and so does Space after a turn that no crack takes.
 - A turn that's chosen while I'm falling can be changed until I've left the junction, and until then Space widens the crack that I'm in.
+- Tab switches plans between rounds or in a race. It does nothing while I'm choosing a spring, or paused, or once the game is over. My choice is saved whenever the game is. New games, and those saved before there were plans, start on the cave plan.
+- The cave plan is the route that needs the least digging. The water plan is the one whose marks would leave my spring the most water, counted exactly and not in percent. Of equals, it's the one that needs the least digging before its marks, and then the one that turns further left where they first differ.
+- Each unit of my acid in turn is marked on the route's narrowest crack, counting the marks so far, and on the earliest of equals. Nothing goes past 9, so acid may be left over. A marked crack shows its width and its mark, even if it's 6 or wider.
+- Between rounds, each sinkhole shows my spring's percentage after its marks, or × if it has no route. For the chosen one, I'm also told what my spring would have left to dig, by any route. Forecasts leave out the rivals' digging.
+- In a race, the marks are spread over the crack that I'm in and the white cracks ahead, from the acid that I have left and the widths as they now are. While I wait at a junction, I'm in the crack above. With no way to my spring, or once I'm out, there are no marks.
+- In a race, the water plan's route stays put while I follow it, whatever is widened. It's worked out afresh, starting with the crack that I'm in, when I enter a crack that's off it, switch to it or reopen the game. The cave plan's route moves as cracks are widened.
+- Between rounds, each spring shows how the last round changed its shown percentage, even after reopening. There's no change shown before round 1, in a race or once the game is over, and a game that was saved before this was kept shows none until its next round ends.
+- Once I have a cave, the cave plan's advice points me to Tab.
 - Widening speeds a drop at once, but changes the flow only when the round ends, which is when all three drops are out.
 - Once my drop is out, and not before, the race runs four times as fast.
 - Acid that isn't spent is lost. A rival carries 3, or 4 after coming second, or 5 after coming first. The player wins a dead heat.
