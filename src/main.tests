@@ -405,3 +405,29 @@ test "a round survives a kill, whatever the player does in the second after it" 
     _ = launch("Round {round + 1} of")
   })
 }
+
+// The last release without plans wrote these, all on hill 1. The race is the second.
+const old_after_round_1: [u8] = embed "golden/after-round-1.json"
+const old_mid_race: [u8] = embed "golden/mid-race.json"
+const old_finished: [u8] = embed "golden/finished.json"
+const old_picture: [u8] = embed "golden/finished.txt"
+
+test "games that were saved before there were plans still open" with scenarios {
+  (file, shown) = each(
+    (old_after_round_1, "38% · 26 to dig"),
+    (old_mid_race, "Acid ●●●●"),
+    (old_finished, "Mill Rising runs."),
+  )
+  on_machine(() => {
+    write_file(first_file, file)
+    quit(launch(shown))
+  })
+}
+
+test "the final picture is drawn just as it was before there were plans" with scenarios {
+  on_machine(() => {
+    write_file(first_file, old_finished)
+    quit(launch("Your cave is saved"))
+    expect read_file("caves/hill-1.txt") == old_picture.utf8()
+  })
+}
