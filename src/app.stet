@@ -1,8 +1,9 @@
 // The state of the interface, and what each key does to it.
-import ./drop { Refusal }
+import ./drop { Drop, Refusal }
 import ./game { Game, Outcome }
 import ./geology { HillNumber }
 import ./lattice { Sinkhole, Spring, Turn, sinkhole_count }
+import ./plan
 import ./rock { never_narrows }
 import ./survey { Survey }
 
@@ -46,6 +47,26 @@ pub fn App.stage(self) -> Stage {
   if @is_choosing_spring { return :choosing_spring }
   if @game.race is not none { return :racing }
   if @game.outcome() is some(outcome) { :over(outcome) } else { :choosing_sinkhole }
+}
+
+// Returns the suggested route. In a race, it starts with the crack that the player is in.
+pub fn App.route(self) -> List<Size> {
+  if @game.race is some(race) { return plan.cave_route(race.rock, race.player()) }
+  if @stage() is not :choosing_sinkhole { return [] }
+  plan.cave_route(@game.rock(), Drop(@game.spring, @sinkhole, @game.next_acid()))
+}
+
+// Returns the part of the route that the player hasn't entered, which is drawn in white.
+pub fn App.cracks_ahead(self) -> List<Size> {
+  @route().filter(at => @game.race?.player().crack != some(at))
+}
+
+pub fn App.marks(self) -> List<Size> {
+  // **The marks never add up to more acid than the player has.**
+  claim result.size
+    <= (if @game.race is some(race) { race.player().acid } else { @game.next_acid() })
+
+  plan.marks_for(@game.rock(), @route(), @game.race?.player().acid else @game.next_acid())
 }
 
 pub fn App.turn(edit self, turn: Turn) {

@@ -8,6 +8,7 @@ import ./game { Game }
 import ./lattice { Sinkhole, Spring, Turn, sinkhole_count }
 import ./palette { chalk, night }
 import ./picture { Layout }
+import ./plan
 import ./race { Race }
 import ./rock { Course, Rock, cave_width }
 import ./survey { Survey }
@@ -25,22 +26,15 @@ pub fn draw(edit frame: Frame, app: App) {
   game = app.game
   layout = Layout(game.hill, frame.columns, max(frame.rows - spring_rows, 0))
   is_aiming = app.stage() is :choosing_sinkhole
-  route = suggested_route(app)
+  (route, marks) = (app.cracks_ahead(), app.marks())
   frame.put_frame(0, 0, picture.draw_hill(layout, game.rock(), game.flow(), game.spring, route))
   draw_sinkholes(edit frame, layout, if is_aiming { app.sinkhole } else { none })
   if is_aiming {
-    draw_labels(edit frame, tight_places(layout, game.rock(), route))
+    draw_labels(edit frame, route_labels(layout, game.rock(), route, marks))
   }
 
   for spring in Spring.all { draw_spring(edit frame, layout, game, spring) }
-  if game.race is some(race) { draw_race(edit frame, layout, race, route) }
-}
-
-// Returns the cracks ahead of the player that are closest to being a cave.
-pub fn suggested_route(app: App) -> List<Size> {
-  survey = Survey(app.game.rock(), app.game.spring)
-  if app.game.race is some(race) { return survey.cracks_from(race.player().junction) }
-  if app.stage() is :choosing_sinkhole { survey.cracks_from(app.sinkhole) } else { [] }
+  if game.race is some(race) { draw_race(edit frame, layout, race, route, marks) }
 }
 
 fn put_centered(edit frame: Frame, cell: (Int, Int), text: Str, style: Style) {
@@ -62,27 +56,34 @@ fn draw_player(edit frame: Frame, cell: (Int, Int)) {
   put_centered(edit frame, cell, "(●)", night.style(palette.own_water, bold: true))
 }
 
-// A turn's sign or a crack's width, of one or two characters.
+// A turn's sign or a crack's width.
 data Label { cell: (Int, Int), text: Text, style: Style }
 
 // A label that would touch an earlier one moves down until it's clear.
 fn draw_labels(edit frame: Frame, labels: [Label]) {
   var taken = List<(Int, Int)>()
   for label in labels {
-    column = label.cell.0
+    size = max(label.text.char_count(), 2)
+    left = label.cell.0 - size / 2
     var row = label.cell.1
-    while taken.any(other => other.1 == row and (other.0 - column).abs() < 3) { row += 1 }
-    taken.push((column, row))
-    put_centered(edit frame, (column, row), label.text, label.style)
+    while taken.any(cell => cell.1 == row and left - 1 <= cell.0 <= left + size) { row += 1 }
+    for column in left..left + size { taken.push((column, row)) }
+    put_centered(edit frame, (label.cell.0, row), label.text, label.style)
   }
 }
 
-fn tight_places(layout: Layout, rock: Rock, route: [Size]) -> List<Label> {
-  route.map(at => rock.cracks[at]).filter(crack => crack.width < cave_width).map(crack => Label {
-    cell: layout.along(crack.course, 0.5).cell(),
-    text: "{crack.width}",
+// Labels the cracks that are tight or marked.
+fn route_labels(layout: Layout, rock: Rock, route: [Size], marks: [Size]) -> List<Label> {
+  route.filter(at => rock.cracks[at].width < cave_width or marks.has(at)).map(at => Label {
+    cell: layout.along(rock.cracks[at].course, 0.5).cell(),
+    text: width_text(rock, at, marks),
     style: chalk.style(bold: true),
   })
+}
+
+fn width_text(rock: Rock, at: Size, marks: [Size]) -> Text {
+  width = rock.cracks[at].width
+  if marks.has(at) { "{width}+{plan.units_on(marks, at)}" } else { "{width}" }
 }
 
 fn draw_spring(edit frame: Frame, layout: Layout, game: Game, spring: Spring) {
@@ -122,7 +123,7 @@ fn sign_cell(layout: Layout, course: Course) -> (Int, Int) {
   (column, max(row, layout.point(course.from).cell().1 + 1))
 }
 
-fn draw_race(edit frame: Frame, layout: Layout, race: Race, ahead: [Size]) {
+fn draw_race(edit frame: Frame, layout: Layout, race: Race, ahead: [Size], marks: [Size]) {
   player = race.player()
   survey = Survey(race.rock, player.goal)
 
@@ -139,11 +140,23 @@ fn draw_race(edit frame: Frame, layout: Layout, race: Race, ahead: [Size]) {
     is_suggested = ahead.first() == some(at)
     tint = if is_astray { palette.alarm } else if is_suggested { chalk } else { palette.faint }
     style = Style { ..tint.style(bold: is_suggested), reverse: player.next_turn == some(turn) }
-    sign = if is_astray { "{arrow(turn)}×" } else { "{arrow(turn)}{crack.width}" }
+    sign = if is_astray {
+      "{arrow(turn)}×"
+    } else {
+      "{arrow(turn)}{width_text(race.rock, at, marks)}"
+    }
+
     signs.push(Label { cell: sign_cell(layout, crack.course), text: sign, style })
   }
 
   // The first crack ahead shows its width on its turn's sign.
-  draw_labels(edit frame, signs + tight_places(layout, race.rock, ahead[min(1, ahead.size)..]))
-  draw_player(edit frame, position(layout, race.rock, player).cell())
+  beyond = ahead[min(1, ahead.size)..]
+  draw_labels(edit frame, signs + route_labels(layout, race.rock, beyond, marks))
+  (column, row) = position(layout, race.rock, player).cell()
+  draw_player(edit frame, (column, row))
+
+  // The player's own crack is labeled beside the drop, which would cover a label that stayed still.
+  if player.crack is some(at) and marks.has(at) {
+    frame.put(column + 2, row, width_text(race.rock, at, marks), chalk.style(bold: true))
+  }
 }

@@ -28,23 +28,40 @@ test "the player's drop doesn't hide a turn's arrow" {
   expect drawn(app, (80, 21)).contains("→")
 }
 
-// Looks for the drop, a sign for each turn, and a digit for each tight place on the route beyond.
+// Returns the widths, marks and signs on the hill, from the top down. Two that touch read as one.
+fn labels_on(app: App, size: (Int, Int)) -> List<Text> {
+  hill = drawn(app, size).lines()[1..size.1 - spring_rows].join(" ").char_list()
+  kept = hill.map(c => if c is '0'..='9' | '+' | '×' | '←' | '↓' | '→' { "{c}" } else { " " })
+  kept.join("").words().map(word => Text(word))
+}
+
+fn reading(app: App, at: Size) -> Text {
+  (width, units) = (app.game.rock().cracks[at].width, app.marks().count(mark => mark == at))
+  if units == 0 { "{width}" } else { "{width}+{units}" }
+}
+
+fn is_labeled(app: App, at: Size) -> Bool {
+  app.game.rock().cracks[at].width < 6 or app.marks().has(at)
+}
+
+// Looks for the drop, a sign for each turn, and each tight or marked place on the route.
 fn expect_readable(app: App, size: (Int, Int)) {
-  hill = drawn(app, size).lines()[..size.1 - spring_rows].join("\n")
   rock = app.game.rock()
   survey = Survey(rock, app.game.spring)
-  var digits = suggested_route(app).size
-  expect hill.contains("(●)")
+  var expected = List<Text>()
+  expect drawn(app, size).contains("(●)")
   for at, crack in rock.cracks {
-    if crack.course.from != player_of(app).junction { continue }
-    mark: Text = if survey.leads_to_spring(crack.course.to) { "{crack.width}" } else { "×" }
-    expect hill.contains("{arrow(crack.course.turn)}{mark}")
-    if mark != "×" and not suggested_route(app).has(at) { digits += 1 }
+    if crack.course.from == player_of(app).junction {
+      mark: Text = if survey.leads_to_spring(crack.course.to) { reading(app, at) } else { "×" }
+      expected.push("{arrow(crack.course.turn)}{mark}")
+    } else if player_of(app).crack == some(at) {
+      if app.marks().has(at) { expected.push(reading(app, at)) }
+    } else if app.route().has(at) and is_labeled(app, at) {
+      expected.push(reading(app, at))
+    }
   }
 
-  // No two run together into one number.
-  numbers = hill.bytes.split_where(byte => not byte.is_digit())
-  expect numbers.count(number => number.size == 1) == digits
+  expect labels_on(app, size).sorted() == expected.sorted()
 }
 
 // The scene is most crowded in the smallest windows, which leave it 80 by 21.
@@ -70,13 +87,11 @@ test "every turn's sign can be read, at every junction" (
   }
 }
 
-test "the numbers on the suggested route are its widths, from the top down" (
+test "the numbers on the suggested route are its widths and marks, from the top down" (
   hill: HillNumber,
   spring: Spring,
 ) {
   app = App.resume(Game(hill, spring))
-  rock = app.game.rock()
-  widths = Survey(rock, spring).cracks_from(app.sinkhole).map(at => "{rock.cracks[at].width}")
-  above_springs = drawn(app, (100, 40)).lines()[..40 - spring_rows].join("")
-  expect above_springs.bytes.filter(byte => byte.is_digit()).utf8() == widths.join("")
+  route = Survey(app.game.rock(), spring).cracks_from(app.sinkhole)
+  expect labels_on(app, (100, 40)) == route.map(at => reading(app, at))
 }

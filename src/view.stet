@@ -5,6 +5,7 @@ import ./app { App, Stage }
 import ./drop
 import ./game { Game, Outcome, season_rounds }
 import ./palette { chalk }
+import ./plan
 import ./race { Race }
 import ./rock { cave_width }
 import ./scene
@@ -74,7 +75,11 @@ fn draw(app: App) {
       ui.label("Hill {app.game.hill} · Round {round} of {season_rounds}")
     })
 
-    ui.canvas((edit frame) => scene.draw(edit frame, app))
+    ui.canvas((edit frame) => {
+      scene.draw(edit frame, app)
+      for row, line in plan_summary(app) { frame.put(1, row, line, chalk.style(bold: row == 0)) }
+    })
+
     ui.styled_text(status(app), wraps: false, align: :center)
     if app.save_problem is some(problem) {
       ui.label(problem, style: palette.alarm.style(), align: :center)
@@ -86,6 +91,16 @@ fn draw(app: App) {
       )
     }
   })
+}
+
+// These lines go in the sky at the top left, where the hill leaves room for 17, 13 and 9 columns.
+fn plan_summary(app: App) -> List<Text> {
+  player = app.game.race?.player() else return []
+  if player.crack is some(at) and player.outlet() is none {
+    return ["{plan.units_on(app.marks(), at)} marked here"]
+  }
+
+  []
 }
 
 table key_help(stage: Stage, is_cave_saved: Bool) -> Str {
@@ -132,7 +147,7 @@ fn advice(app: App) -> Text {
 fn race_prompt(app: App) -> Text {
   race = app.game.race else return ""
   if not race.player().is_waiting() or not app.notice.is_empty() { return app.notice }
-  at = scene.suggested_route(app).first() else return "Choose a turn! None reaches your spring."
+  at = app.cracks_ahead().first() else return "Choose a turn! None reaches your spring."
   "Choose a turn! {scene.arrow(race.rock.cracks[at].course.turn)} needs the least digging."
 }
 

@@ -361,3 +361,57 @@ test "whichever spring is the player's, it's their own place that they're told" 
   told = ["First! You carry 7 acid.", "Second. You carry 6 acid.", "Last. You carry 5 acid."]
   expect Screen { app: App.resume(game) }.text().contains(told[place])
 }
+
+// Returns the turns of the white route, as in "→↓←".
+fn Screen.turns(self) -> Text {
+  rock = @app.game.rock()
+  @app.cracks_ahead().map(at => scene.arrow(rock.cracks[at].course.turn)).join("")
+}
+
+// Returns the widths and marks that are written on the hill, from the top down.
+fn Screen.widths(edit self) -> Text {
+  hill = @text().lines()[2..20].map(line => without_summary(line)).join(" ").char_list()
+  kept = hill.map(c => if c is '0'..='9' | '+' { "{c}" } else { " " }).join("")
+  kept.words().list().join(" ")
+}
+
+// The summary is in the sky, left of the grass.
+fn without_summary(line: Str) -> Text {
+  chars = line.char_list()
+  chars[chars.find_where(c => c is '⠁'..='⣿') else 0..].map(c => "{c}").join("")
+}
+
+test "the cave plan marks its narrowest cracks" {
+  var screen = Screen {}
+  _ = screen.press("\r")
+  expect screen.app.sinkhole == 2 and screen.turns() == "→↓←↓→←↓"
+  expect screen.widths() == "3 1+2 3 1+2 3 3 2+1"
+}
+
+test "a marked crack shows its width even if it's 6 or wider, and one that's 9 has no mark" {
+  (width, shown) = each((Width(6), "6+1 6+1 6+1 6+1 6+1"), (9, ""))
+  var screen = Screen { app: App.resume(game_in(worn_rock(4, [width]))) }
+  expect screen.app.stage() is :choosing_sinkhole and screen.widths() == shown
+}
+
+test "in a race, the marks cover the crack that the player is in, from the acid that's left" {
+  var screen = at_junction()
+  expect screen.text().contains("0 marked here") and screen.text().contains("↓1+2")
+  expect screen.press("s").contains("2 marked here") and screen.text().contains("(●)1+2")
+  expect screen.press(" ").contains("1 marked here") and screen.text().contains("(●)2+1")
+  expect screen.press("    ").contains("0 marked here") and not screen.widths().contains("+")
+}
+
+test "there are no marks with no way to the spring, or once the player is out" {
+  var screen = at_sinkhole(each(:middle, :west))
+  for key in "dsasdas".chars {
+    _ = screen.press("{key}")
+    game = screen.app.game
+    is_lost = not Survey(game.rock(), game.spring).leads_to_spring(screen.player().junction)
+    expect screen.widths().contains("+") == not is_lost
+    while not screen.player().is_at_junction() { screen.app.tick() }
+  }
+
+  expect screen.player().outlet() == :middle and screen.player().acid == 5
+  expect screen.app.marks().is_empty() and not screen.text().contains("marked")
+}
