@@ -3,7 +3,7 @@ import ./drop { Drop, Refusal }
 import ./game { Game, Outcome }
 import ./geology { HillNumber }
 import ./lattice { Sinkhole, Spring, Turn, sinkhole_count }
-import ./plan
+import ./plan { Forecast }
 import ./rock { never_narrows }
 import ./survey { Survey }
 
@@ -13,6 +13,8 @@ const fast_forward = 4
 pub type App {
   pub readonly game: Game,
   pub readonly sinkhole: Sinkhole = 2,
+  // One for each sinkhole, between rounds. They're too slow to work out for every frame.
+  pub readonly forecasts: List<Forecast?>,
   // Why the last key did nothing.
   pub readonly notice: Text = "",
   pub readonly is_paused: Bool = false,
@@ -38,10 +40,20 @@ pub type App {
 pub type Stage = choosing_spring | choosing_sinkhole | racing | over(Outcome)
 
 pub fn App.new(hill: HillNumber) -> App {
-  App { game: Game(hill, :middle), is_choosing_spring: true }
+  App { ..App.resume(Game(hill, :middle)), is_choosing_spring: true }
 }
 
-pub fn App.resume(take game: Game) -> App { App { game } }
+pub fn App.resume(take game: Game) -> App {
+  forecasts = forecasts_in(game)
+  App { game, forecasts }
+}
+
+fn forecasts_in(game: Game) -> List<Forecast?> {
+  if game.race is not none or game.outcome() is not none { return [] }
+  List.filled_by(sinkhole_count, sinkhole => {
+    plan.forecast(game.rock(), Drop(game.spring, sinkhole, game.next_acid()))
+  })
+}
 
 pub fn App.stage(self) -> Stage {
   if @is_choosing_spring { return :choosing_spring }
@@ -53,7 +65,7 @@ pub fn App.stage(self) -> Stage {
 pub fn App.route(self) -> List<Size> {
   if @game.race is some(race) { return plan.cave_route(race.rock, race.player()) }
   if @stage() is not :choosing_sinkhole { return [] }
-  plan.cave_route(@game.rock(), Drop(@game.spring, @sinkhole, @game.next_acid()))
+  @forecasts[@sinkhole]?.route else []
 }
 
 // Returns the part of the route that the player hasn't entered, which is drawn in white.
@@ -74,6 +86,7 @@ pub fn App.turn(edit self, turn: Turn) {
     :choosing_spring => {
       spring = Spring.all.get(Int(@game.spring) + turn.columns) else return
       @game = Game(@game.hill, spring)
+      @forecasts = forecasts_in(@game)
     }
     :choosing_sinkhole => @sinkhole = Sinkhole.of(@sinkhole + turn.columns) else @sinkhole
     :racing => @notice = if @game.steer(turn) { "" } else { "No crack leads that way." }
@@ -94,6 +107,7 @@ pub fn App.confirm(edit self) {
 
       // allow(slow-guard): it runs once in a round.
       @game.start_round(@sinkhole)
+      @forecasts.clear()
     }
     :racing | :over(_) => {}
   }
@@ -119,6 +133,7 @@ pub fn App.tick(edit self) {
 
   is_out = @game.race is some(race) and race.player().outlet() is not none
   for _ in 0..(if is_out { fast_forward } else { 1 }) { @game.tick() }
+  @forecasts = forecasts_in(@game)
 }
 
 pub fn App.set_save_problem(edit self, take problem: Text?) { @save_problem = problem }

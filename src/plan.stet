@@ -3,8 +3,13 @@
 // A route is a list of cracks, from the top down. Marks are a list of cracks too, with one entry
 // for each unit of acid.
 import ./drop { Acid, Drop }
+import ./flow
+import ./gauge { Gauge }
 import ./rock { Rock, full_width }
 import ./survey { Survey }
+
+// A route, and what the player's spring would show if its marks were dug.
+pub data Forecast { route: List<Size>, gauge: Gauge }
 
 // Returns the route that needs the least digging, starting with the crack that the drop is in. It's
 // empty if the drop is out, or has no way to its spring.
@@ -39,3 +44,16 @@ pub fn marks_for(rock: Rock, route: [Size], acid: Acid) -> List<Size> {
 }
 
 pub fn units_on(marks: [Size], crack: Size) -> Int { marks.count(at => at == crack) }
+
+fn dug(take rock: Rock, marks: [Size]) -> Rock {
+  for at in marks { rock.widen(at) }
+  rock
+}
+
+// Returns none if the drop has no route.
+pub fn forecast(rock: Rock, drop: Drop) -> Forecast? {
+  route = cave_route(rock, drop)
+  if route.is_empty() { return none }
+  after = dug(rock, marks_for(rock, route, drop.acid))
+  Forecast { route, gauge: Gauge(after, flow.through(after), drop.goal) }
+}

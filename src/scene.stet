@@ -5,10 +5,11 @@ import ./dots { Point }
 import ./drop { Drop, crack_length }
 import ./flow { all_rain }
 import ./game { Game }
+import ./gauge { Gauge }
 import ./lattice { Sinkhole, Spring, Turn, sinkhole_count }
 import ./palette { chalk, night }
 import ./picture { Layout }
-import ./plan
+import ./plan { Forecast }
 import ./race { Race }
 import ./rock { Course, Rock, cave_width }
 import ./survey { Survey }
@@ -30,6 +31,7 @@ pub fn draw(edit frame: Frame, app: App) {
   frame.put_frame(0, 0, picture.draw_hill(layout, game.rock(), game.flow(), game.spring, route))
   draw_sinkholes(edit frame, layout, if is_aiming { app.sinkhole } else { none })
   if is_aiming {
+    draw_forecasts(edit frame, layout, app.forecasts, app.sinkhole)
     draw_labels(edit frame, route_labels(layout, game.rock(), route, marks))
   }
 
@@ -49,6 +51,14 @@ fn draw_sinkholes(edit frame: Frame, layout: Layout, chosen: Sinkhole?) {
     } else {
       put_centered(edit frame, above, "▽", palette.faint.style())
     }
+  }
+}
+
+fn draw_forecasts(edit frame: Frame, layout: Layout, forecasts: [Forecast?], chosen: Sinkhole) {
+  for sinkhole, forecast in forecasts {
+    text: Text = if forecast is some(found) { "{found.gauge.percent}%" } else { "×" }
+    tint = if sinkhole == chosen { palette.own_water } else { chalk }
+    frame.put(layout.point(sinkhole).cell().0 + 2, 0, text, tint.style(bold: sinkhole == chosen))
   }
 }
 
@@ -89,27 +99,14 @@ fn width_text(rock: Rock, at: Size, marks: [Size]) -> Text {
 fn draw_spring(edit frame: Frame, layout: Layout, game: Game, spring: Spring) {
   tint = palette.of_spring(spring, game.spring)
   column = layout.point(spring.junction).cell().0
-  water = game.flow().at_spring(spring)
-  waves = "≈".repeat(water * gauge_cells / all_rain / 2)
+  water = game.flow()
+  waves = "≈".repeat(water.at_spring(spring) * gauge_cells / all_rain / 2)
   name = if spring == game.spring { "[{spring.title}]" } else { "{spring.title}" }
   put_centered(edit frame, (column, layout.rows), "{waves} {name} {waves}", tint.style(bold: true))
 
-  percent = percent_shown(water)
-  cave = match Survey(game.rock(), spring).best_route()?.acid_needed {
-    some(0) => Text("cave open")
-    some(acid) => "{acid} to dig"
-    none => "cut off"
-  }
-
-  put_centered(edit frame, (column, layout.rows + 1), "{percent}% · {cave}", tint.style())
-}
-
-fn percent_shown(water: Int) -> Int {
-  // It's rounded up, so **it reads 51% or more just when a spring has over half.**
-  claim (result - 1) * all_rain < water * 100 <= result * all_rain
-  claim (result >= 51) == (2 * water > all_rain)
-
-  (water * 100).ceil_div(all_rain)
+  gauge = Gauge(game.rock(), water, spring)
+  reading = "{gauge.percent}% · {gauge.cave_text()}"
+  put_centered(edit frame, (column, layout.rows + 1), reading, tint.style())
 }
 
 fn position(layout: Layout, rock: Rock, drop: Drop) -> Point {

@@ -95,12 +95,14 @@ fn draw(app: App) {
 
 // These lines go in the sky at the top left, where the hill leaves room for 17, 13 and 9 columns.
 fn plan_summary(app: App) -> List<Text> {
-  player = app.game.race?.player() else return []
-  if player.crack is some(at) and player.outlet() is none {
-    return ["{plan.units_on(app.marks(), at)} marked here"]
+  if app.stage() is :choosing_sinkhole {
+    forecast = app.forecasts[app.sinkhole] else return ["No route"]
+    return ["Forecast {forecast.gauge.percent}%", forecast.gauge.cave_text()]
   }
 
-  []
+  player = app.game.race?.player() else return []
+  at = player.crack else return []
+  if player.outlet() is none { ["{plan.units_on(app.marks(), at)} marked here"] } else { [] }
 }
 
 table key_help(stage: Stage, is_cave_saved: Bool) -> Str {

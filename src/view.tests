@@ -368,17 +368,26 @@ fn Screen.turns(self) -> Text {
   @app.cracks_ahead().map(at => scene.arrow(rock.cracks[at].course.turn)).join("")
 }
 
-// Returns the widths and marks that are written on the hill, from the top down.
-fn Screen.widths(edit self) -> Text {
-  hill = @text().lines()[2..20].map(line => without_summary(line)).join(" ").char_list()
-  kept = hill.map(c => if c is '0'..='9' | '+' { "{c}" } else { " " }).join("")
-  kept.words().list().join(" ")
+// How many columns of sky the plan's summary has, on each of the scene's top rows.
+const summary_room = [18, 14, 10]
+
+// Returns each row of the scene above the springs, as its part of the summary and the rest.
+fn Screen.rows(edit self) -> List<(Text, Text)> {
+  var rows = List<(Text, Text)>()
+  for row, line in @text().lines()[1..20] {
+    cells = line.pad_end(80).char_list().map(c => "{c}")
+    room = summary_room.get(row) else 0
+    rows.push((cells[..room].join("").trim(), cells[room..].join("")))
+  }
+
+  rows
 }
 
-// The summary is in the sky, left of the grass.
-fn without_summary(line: Str) -> Text {
-  chars = line.char_list()
-  chars[chars.find_where(c => c is '⠁'..='⣿') else 0..].map(c => "{c}").join("")
+// Returns the widths and marks that are written on the hill, from the top down.
+fn Screen.widths(edit self) -> Text {
+  hill = @rows()[1..].map(row => row.1).join(" ").char_list()
+  kept = hill.map(c => if c is '0'..='9' | '+' { "{c}" } else { " " }).join("")
+  kept.words().list().join(" ")
 }
 
 test "the cave plan marks its narrowest cracks" {
@@ -414,4 +423,69 @@ test "there are no marks with no way to the spring, or once the player is out" {
 
   expect screen.player().outlet() == :middle and screen.player().acid == 5
   expect screen.app.marks().is_empty() and not screen.text().contains("marked")
+}
+
+// Returns what's written beside the sinkholes, from west to east.
+fn Screen.forecasts(edit self) -> Text {
+  @rows()[0].1.replace("(●)", " ").replace("▽", " ").words().list().join(" ")
+}
+
+fn Screen.summary(edit self) -> Text {
+  @rows().map(row => row.0).filter(line => not line.is_empty()).join(" / ")
+}
+
+test "each sinkhole has a forecast, and the chosen one's says what would be left to dig" {
+  var screen = Screen {}
+  expect screen.forecasts() == "" and screen.summary() == ""
+  _ = screen.press("\r")
+  expect screen.summary() == "Forecast 55% / 21 to dig"
+  expect gauges(screen.text())[1] == "42% · 26 to dig"
+  _ = screen.press("\r")
+  expect screen.forecasts() == ""
+}
+
+test "a sinkhole with no route has no forecast and no marks" {
+  var screen = Screen {}
+  _ = screen.press("a\rdddd")
+  expect screen.forecasts() == "33% 33% 30% 32% ×" and screen.summary() == "No route"
+  expect screen.turns() == "" and screen.widths() == ""
+}
+
+test "a forecast says when the cave would be open" {
+  var game = Game(1, :west)
+  while Survey(game.rock(), :west).best_route() is some(route)
+      and route.acid_needed > game.next_acid() {
+    bots.play_round(edit game, :quick)
+  }
+
+  var screen = Screen { app: App.resume(game) }
+  _ = screen.press("aa")
+  expect screen.summary().ends_with("cave open") and gauges(screen.text())[0].ends_with("to dig")
+}
+
+test "a forecast is what the spring shows once the marks on the screen are dug" (
+  widths: List<Width>,
+  spring: Spring,
+  sinkhole: Sinkhole,
+) {
+  var rock = worn_rock(1, widths)
+  var screen = Screen { app: App.resume(game_in(rock, spring)) }
+  _ = screen.press("aa" + "d".repeat(sinkhole))
+  if screen.turns() == "" { return }
+
+  // Each label is for the next crack on the route that has that width.
+  var cracks = screen.app.route(), spent = 0
+  for label in screen.widths().words() {
+    (width, units) = label.cut('+')
+    while "{rock.cracks[cracks[0]].width}" != width { _ = cracks.remove(0) }
+    at = cracks.remove(0)
+    for _ in 0..(units?.to_int() else 0) {
+      rock.widen(at)
+      spent += 1
+    }
+  }
+
+  shown = gauges(Screen { app: App.resume(game_in(rock, spring)) }.text())[Int(spring)]
+  expect spent <= 5 and screen.summary().ends_with("Forecast " + shown.replace("·", "/"))
+  expect screen.forecasts().words().get(sinkhole) == shown.words().first()
 }
