@@ -3,7 +3,7 @@ import ./drop { Drop, Refusal }
 import ./game { Game, Outcome }
 import ./geology { HillNumber }
 import ./lattice { Sinkhole, Spring, Turn, sinkhole_count }
-import ./plan { Forecast }
+import ./plan { Forecast, Plan }
 import ./rock { never_narrows }
 import ./survey { Survey }
 
@@ -51,7 +51,7 @@ pub fn App.resume(take game: Game) -> App {
 fn forecasts_in(game: Game) -> List<Forecast?> {
   if game.race is not none or game.outcome() is not none { return [] }
   List.filled_by(sinkhole_count, sinkhole => {
-    plan.forecast(game.rock(), Drop(game.spring, sinkhole, game.next_acid()))
+    Plan.cave.forecast(game.rock(), Drop(game.spring, sinkhole, game.next_acid()))
   })
 }
 
@@ -63,7 +63,7 @@ pub fn App.stage(self) -> Stage {
 
 // Returns the suggested route. In a race, it starts with the crack that the player is in.
 pub fn App.route(self) -> List<Size> {
-  if @game.race is some(race) { return plan.cave_route(race.rock, race.player()) }
+  if @game.race is some(race) { return Plan.cave.route(race.rock, race.player()) }
   if @stage() is not :choosing_sinkhole { return [] }
   @forecasts[@sinkhole]?.route else []
 }

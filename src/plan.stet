@@ -6,25 +6,37 @@ import ./drop { Acid, Drop }
 import ./flow
 import ./gauge { Gauge }
 import ./rock { Rock, full_width }
-import ./survey { Survey }
+import ./survey { Survey, digging_needed }
+
+pub table Plan | title: Str {
+  cave         | "Cave plan"
+  water        | "Water plan"
+}
 
 // A route, and what the player's spring would show if its marks were dug.
 pub data Forecast { route: List<Size>, gauge: Gauge }
 
-// Returns the route that needs the least digging, starting with the crack that the drop is in. It's
-// empty if the drop is out, or has no way to its spring.
-pub fn cave_route(rock: Rock, drop: Drop) -> List<Size> {
+// Returns a route that starts with the crack that the drop is in. It's empty if the drop is out, or
+// has no way to its spring.
+pub fn Plan.route(self, rock: Rock, drop: Drop) -> List<Size> {
   survey = Survey(rock, drop.goal)
-  if not has_way_home(survey, drop) { return [] }
-  start_of_route(drop) + survey.cracks_from(drop.junction)
+  if drop.outlet() is not none or not survey.leads_to_spring(drop.junction) { return [] }
+  start: List<Size> = if drop.crack is some(at) { [at] } else { [] }
+  match self {
+    :cave => start + survey.cracks_from(drop.junction)
+    :water => wettest(rock, drop, survey.every_way_from(drop.junction).map(way => start + way))
+  }
 }
 
-fn has_way_home(survey: Survey, drop: Drop) -> Bool {
-  drop.outlet() is none and survey.leads_to_spring(drop.junction)
-}
+// Returns the route whose marks would leave the drop's spring the most water. Of equals, it's the
+// one that needs the least digging, and then the first.
+fn wettest(rock: Rock, drop: Drop, routes: [List<Size>]) -> List<Size> {
+  best = routes.min_by(route => {
+    water = flow.through(dug(rock, marks_for(rock, route, drop.acid))).at_spring(drop.goal)
+    (-water, route.sum(at => digging_needed(rock.cracks[at])))
+  })
 
-fn start_of_route(drop: Drop) -> List<Size> {
-  if drop.crack is some(at) { [at] } else { [] }
+  best else panic("the drop has a way to its spring")
 }
 
 // Each unit in turn goes to the narrowest crack, counting the marks so far, and to the earliest of
@@ -45,14 +57,15 @@ pub fn marks_for(rock: Rock, route: [Size], acid: Acid) -> List<Size> {
 
 pub fn units_on(marks: [Size], crack: Size) -> Int { marks.count(at => at == crack) }
 
-fn dug(take rock: Rock, marks: [Size]) -> Rock {
-  for at in marks { rock.widen(at) }
-  rock
+fn dug(rock: Rock, marks: [Size]) -> Rock {
+  var after = copy rock
+  for at in marks { after.widen(at) }
+  after
 }
 
 // Returns none if the drop has no route.
-pub fn forecast(rock: Rock, drop: Drop) -> Forecast? {
-  route = cave_route(rock, drop)
+pub fn Plan.forecast(self, rock: Rock, drop: Drop) -> Forecast? {
+  route = @route(rock, drop)
   if route.is_empty() { return none }
   after = dug(rock, marks_for(rock, route, drop.acid))
   Forecast { route, gauge: Gauge(after, flow.through(after), drop.goal) }

@@ -1,5 +1,5 @@
 // Finds the routes to a spring that are closest to being a cave.
-import ./lattice { Junction, Sinkhole, Spring, junction_count, sinkhole_count }
+import ./lattice { Junction, Sinkhole, Spring, Turn, junction_count, sinkhole_count }
 import ./rock { Crack, Rock, cave_width, full_width }
 
 pub data Route {
@@ -60,7 +60,7 @@ pub fn Survey.new(rock: Rock, spring: Spring) -> Survey {
     onward = ways[crack.course.to] else continue
     way = Way {
       first_crack: at,
-      acid_needed: onward.acid_needed + max(cave_width - crack.width, 0),
+      acid_needed: onward.acid_needed + digging_needed(crack),
       tightness: onward.tightness + full_width - crack.width,
     }
 
@@ -69,6 +69,8 @@ pub fn Survey.new(rock: Rock, spring: Spring) -> Survey {
 
   Survey { rock, spring, ways }
 }
+
+pub fn digging_needed(crack: Crack) -> Int { max(cave_width - crack.width, 0) }
 
 fn is_better(way: Way, best: Way?) -> Bool {
   other = best else return true
@@ -88,6 +90,21 @@ pub fn Survey.cracks_from(self, junction: Junction) -> List<Size> {
   }
 
   cracks
+}
+
+// Returns every way down from a junction to the spring. Of any two, the earlier turns further left
+// where they first differ.
+pub fn Survey.every_way_from(self, junction: Junction) -> List<List<Size>> {
+  if junction == @spring.junction { return [[]] }
+  var ways = List<List<Size>>()
+  for turn in Turn.all {
+    at = @rock.exit(junction, turn) else continue
+    below = @rock.cracks[at].course.to
+    if not @leads_to_spring(below) { continue }
+    for onward in @every_way_from(below) { ways.push([at] + onward) }
+  }
+
+  ways
 }
 
 // Returns the best route from each sinkhole that has one.
