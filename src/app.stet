@@ -1,6 +1,6 @@
 // The state of the interface, and what each key does to it.
 import ./drop { Drop, Refusal }
-import ./game { Game, Outcome }
+import ./game { Game, Outcome, is_same_but_for_plan }
 import ./geology { HillNumber }
 import ./lattice { Sinkhole, Spring, Turn, sinkhole_count }
 import ./plan { Forecast, Plan }
@@ -15,6 +15,8 @@ pub type App {
   pub readonly sinkhole: Sinkhole = 2,
   // One for each sinkhole, between rounds. They're too slow to work out for every frame.
   pub readonly forecasts: List<Forecast?>,
+  // In a race on the water plan, what's left of the route since it was last worked out.
+  water_route: List<Size>,
   // Why the last key did nothing.
   pub readonly notice: Text = "",
   pub readonly is_paused: Bool = false,
@@ -44,15 +46,25 @@ pub fn App.new(hill: HillNumber) -> App {
 }
 
 pub fn App.resume(take game: Game) -> App {
-  forecasts = forecasts_in(game)
-  App { game, forecasts }
+  (forecasts, water_route) = (forecasts_in(game), water_route_in(game, []))
+  App { game, forecasts, water_route }
 }
 
 fn forecasts_in(game: Game) -> List<Forecast?> {
   if game.race is not none or game.outcome() is not none { return [] }
   List.filled_by(sinkhole_count, sinkhole => {
-    Plan.cave.forecast(game.rock(), Drop(game.spring, sinkhole, game.next_acid()))
+    game.plan.forecast(game.rock(), Drop(game.spring, sinkhole, game.next_acid()))
   })
+}
+
+// The route stays put while the player follows it, since they've learned its turns.
+fn water_route_in(game: Game, followed: [Size]) -> List<Size> {
+  race = game.race else return []
+  player = race.player()
+  if game.plan is not :water or player.outlet() is not none { return [] }
+  here: Size? = if player.crack is some(at) { followed.find(at) } else { 0 }
+  if here is some(start) and not followed.is_empty() { return copy followed[start..] }
+  Plan.water.route(race.rock, player)
 }
 
 pub fn App.stage(self) -> Stage {
@@ -63,7 +75,13 @@ pub fn App.stage(self) -> Stage {
 
 // Returns the suggested route. In a race, it starts with the crack that the player is in.
 pub fn App.route(self) -> List<Size> {
-  if @game.race is some(race) { return Plan.cave.route(race.rock, race.player()) }
+  if @game.race is some(race) {
+    return match @game.plan {
+      :cave => Plan.cave.route(race.rock, race.player())
+      :water => @water_route
+    }
+  }
+
   if @stage() is not :choosing_sinkhole { return [] }
   @forecasts[@sinkhole]?.route else []
 }
@@ -89,7 +107,10 @@ pub fn App.turn(edit self, turn: Turn) {
       @forecasts = forecasts_in(@game)
     }
     :choosing_sinkhole => @sinkhole = Sinkhole.of(@sinkhole + turn.columns) else @sinkhole
-    :racing => @notice = if @game.steer(turn) { "" } else { "No crack leads that way." }
+    :racing => {
+      @notice = if @game.steer(turn) { "" } else { "No crack leads that way." }
+      @water_route = water_route_in(@game, @water_route)
+    }
     :over(_) => {}
   }
 }
@@ -108,9 +129,20 @@ pub fn App.confirm(edit self) {
       // allow(slow-guard): it runs once in a round.
       @game.start_round(@sinkhole)
       @forecasts.clear()
+      @water_route = water_route_in(@game, [])
     }
     :racing | :over(_) => {}
   }
+}
+
+pub fn App.switch_plan(edit self) {
+  // **Switching plans never changes the rock, the player's acid or the race.**
+  claim is_same_but_for_plan(old @game, @game)
+
+  if @is_choosing_spring { return }
+  @game.switch_plan()
+  @forecasts = forecasts_in(@game)
+  @water_route = water_route_in(@game, [])
 }
 
 pub fn App.dissolve(edit self) {
@@ -134,6 +166,7 @@ pub fn App.tick(edit self) {
   is_out = @game.race is some(race) and race.player().outlet() is not none
   for _ in 0..(if is_out { fast_forward } else { 1 }) { @game.tick() }
   @forecasts = forecasts_in(@game)
+  @water_route = water_route_in(@game, @water_route)
 }
 
 pub fn App.set_save_problem(edit self, take problem: Text?) { @save_problem = problem }

@@ -4,6 +4,7 @@ import ./drop { Acid }
 import ./flow { Flow }
 import ./geology { HillNumber }
 import ./lattice { Sinkhole, Spring, Turn }
+import ./plan { Plan }
 import ./race { Race, acid_left, all_rations, ration }
 import ./rock { Rock, never_narrows, total_width }
 import ./survey { Survey, cave_reaches }
@@ -20,6 +21,7 @@ pub type Game {
   settled: Rock,
   pub readonly last_finishers: List<Spring> = [],
   pub readonly race: Race? = none,
+  pub readonly plan: Plan = :cave,
 }
   claim @race is none or @rounds_played < season_rounds
   claim @rounds_played > 0 or @last_finishers.is_empty()
@@ -82,6 +84,10 @@ pub Game is Json { is_saved = true }
 
 spec fn has_ended_round(before: Game, after: Game) -> Bool {
   before.race is not none and after.race is none
+}
+
+pub spec fn is_same_but_for_plan(before: Game, after: Game) -> Bool {
+  after == Game { ..before, plan: after.plan }
 }
 
 pub type Outcome = won | lost_to(Spring) | rains_ended
@@ -167,6 +173,15 @@ pub fn Game.start_round(edit self, sinkhole: Sinkhole) {
   }
 
   @race = Race(@settled, @spring, sinkhole, @last_finishers)
+}
+
+pub fn Game.switch_plan(edit self) {
+  // **Only the plan changes,** and only while there's more to play.
+  claim is_same_but_for_plan(old self, self)
+  claim (@plan != old @plan) == ((old self).outcome() is none)
+
+  if @outcome() is not none { return }
+  @plan = if @plan is :cave { :water } else { :cave }
 }
 
 // Returns false if there's no such turn to take.

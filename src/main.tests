@@ -431,3 +431,33 @@ test "the final picture is drawn just as it was before there were plans" with sc
     expect read_file("caves/hill-1.txt") == old_picture.utf8()
   })
 }
+
+test "the plan is kept on quitting, and the next hill starts on the cave plan" with scenarios {
+  on_machine(() => {
+    write_file(first_file, old_mid_race)
+    process = launch("Cave plan")
+    press(process, "\t", "Water plan")
+    quit(process)
+    quit(launch("Water plan"))
+
+    var ending = bots.about_to_win()
+    ending.switch_plan()
+    write_file(first_file, json.encode(ending))
+    press(launch("Your cave is saved"), "n\r", "Cave plan")
+  })
+}
+
+test "Tab changes neither a finished game's save nor its picture" with scenarios {
+  on_machine(() => {
+    write_file(first_file, old_finished)
+    write_file("caves/hill-1.txt", old_picture)
+    process = launch("Your cave is saved")
+    before = screen_text(process)
+    process.type_text("\t")
+    scenarios.wait(1s)
+    expect screen_text(process) == before
+    quit(process)
+    expect read_file(first_file) == old_finished.utf8()
+    expect read_file("caves/hill-1.txt") == old_picture.utf8()
+  })
+}

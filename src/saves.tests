@@ -15,6 +15,7 @@ data GameFile {
   settled: RockFile,
   last_finishers: List<Spring>,
   race: RaceFile?,
+  plan: Text = "cave",
 }
 
 data RockFile { cracks: List<Crack> }
@@ -198,6 +199,13 @@ test "a game that's saved just as the drop is steered opens" {
   var game = racing(0)
   expect game.steer(:right)
   expect opened(file_of(game)) == game
+}
+
+test "the plan is saved, and has to be one of the two" {
+  var game = each(after_rounds(1), racing(100))
+  game.switch_plan()
+  expect opened(file_of(game))?.plan == :water
+  expect is_refused(game, (edit file) => file.plan = "dry")
 }
 
 test "a race's currents are those that it began with" {

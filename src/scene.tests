@@ -1,4 +1,5 @@
 import ./geology { HillNumber }
+import ./plan { Plan }
 
 fn drawn(app: App, size: (Int, Int)) -> Text {
   var frame = Frame.new(size)
@@ -8,8 +9,9 @@ fn drawn(app: App, size: (Int, Int)) -> Text {
 
 fn player_of(app: App) -> Drop { app.game.race?.player() else panic("it's racing") }
 
-fn at_sinkhole(hill: HillNumber, sinkhole: Sinkhole) -> App {
+fn at_sinkhole(hill: HillNumber, sinkhole: Sinkhole, chosen: Plan = :cave) -> App {
   var game = Game(hill, :middle)
+  if chosen is :water { game.switch_plan() }
   game.start_round(sinkhole)
   App.resume(game)
 }
@@ -72,8 +74,10 @@ test "every turn's sign can be read, at every junction" (
   hill: HillNumber,
   columns: Columns,
   rows: Rows,
+  chosen: Plan,
 ) {
-  var seen = Set<Int>(), waiting = List.filled_by(sinkhole_count, at => at_sinkhole(hill, at))
+  var seen = Set<Int>()
+  var waiting = List.filled_by(sinkhole_count, at => at_sinkhole(hill, at, chosen))
   while waiting.pop() is some(app) {
     expect_readable(app, (columns, rows))
     for crack in app.game.rock().cracks {

@@ -46,6 +46,7 @@ fn play(edit app: App) {
   if ui.is_pressed(:down) or ui.is_pressed(:char('s')) { app.turn(:down) }
   if ui.is_pressed(:right) or ui.is_pressed(:char('d')) { app.turn(:right) }
   if ui.is_pressed(:enter) { app.confirm() }
+  if ui.is_pressed(:tab) { app.switch_plan() }
   if ui.is_pressed(:char('?')) or ui.is_pressed(:char('p')) { app.toggle_pause() }
   if app.stage() is :racing {
     if ui.is_pressed(:char(' ')) { app.dissolve() }
@@ -95,20 +96,26 @@ fn draw(app: App) {
 
 // These lines go in the sky at the top left, where the hill leaves room for 17, 13 and 9 columns.
 fn plan_summary(app: App) -> List<Text> {
-  if app.stage() is :choosing_sinkhole {
-    forecast = app.forecasts[app.sinkhole] else return ["No route"]
-    return ["Forecast {forecast.gauge.percent}%", forecast.gauge.cave_text()]
+  title = app.game.plan.title
+  match app.stage() {
+    :choosing_sinkhole => {
+      forecast = app.forecasts[app.sinkhole] else return [title, "No route"]
+      [title, "Forecast {forecast.gauge.percent}%", forecast.gauge.cave_text()]
+    }
+    :racing => {
+      player = app.game.race?.player() else panic("it's racing")
+      at = player.crack else return [title]
+      if player.outlet() is not none { return [title] }
+      [title, "{plan.units_on(app.marks(), at)} marked here"]
+    }
+    :choosing_spring | :over(_) => []
   }
-
-  player = app.game.race?.player() else return []
-  at = player.crack else return []
-  if player.outlet() is none { ["{plan.units_on(app.marks(), at)} marked here"] } else { [] }
 }
 
 table key_help(stage: Stage, is_cave_saved: Bool) -> Str {
   :choosing_spring   | _     => "← → spring   Enter choose   ? how to play   q quit"
-  :choosing_sinkhole | _     => "← → sinkhole   Enter start the race   ? how to play   q quit"
-  :racing            | _     => "← ↓ → turn   Space dissolve   p pause   q quit"
+  :choosing_sinkhole | _     => "← → sinkhole   Enter start the race   Tab plan   ? how to play   q quit"
+  :racing            | _     => "← ↓ → turn   Space dissolve   Tab plan   p pause   q quit"
   :over(_)           | false => "Saving your cave…"
   :over(_)           | true  => "Your cave is saved.   n next hill   q quit"
 }
@@ -150,7 +157,11 @@ fn race_prompt(app: App) -> Text {
   race = app.game.race else return ""
   if not race.player().is_waiting() or not app.notice.is_empty() { return app.notice }
   at = app.cracks_ahead().first() else return "Choose a turn! None reaches your spring."
-  "Choose a turn! {scene.arrow(race.rock.cracks[at].course.turn)} needs the least digging."
+  arrow = scene.arrow(race.rock.cracks[at].course.turn)
+  match app.game.plan {
+    :cave => "Choose a turn! {arrow} needs the least digging."
+    :water => "Choose a turn! {arrow} follows the water plan."
+  }
 }
 
 fn race_status(race: Race, prompt: Str) -> List<Run> {

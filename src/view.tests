@@ -3,6 +3,7 @@ import json
 import ./bots
 import ./geology { HillNumber }
 import ./lattice { Junction, Sinkhole, Spring, Turn }
+import ./plan { Plan }
 import ./rock { Rock, Width }
 import ./samples { worn_rock }
 
@@ -413,6 +414,7 @@ test "in a race, the marks cover the crack that the player is in, from the acid 
 
 test "there are no marks with no way to the spring, or once the player is out" {
   var screen = at_sinkhole(each(:middle, :west))
+  _ = screen.press(each("", "\t"))
   for key in "dsasdas".chars {
     _ = screen.press("{key}")
     game = screen.app.game
@@ -438,7 +440,7 @@ test "each sinkhole has a forecast, and the chosen one's says what would be left
   var screen = Screen {}
   expect screen.forecasts() == "" and screen.summary() == ""
   _ = screen.press("\r")
-  expect screen.summary() == "Forecast 55% / 21 to dig"
+  expect screen.summary() == "Cave plan / Forecast 55% / 21 to dig"
   expect gauges(screen.text())[1] == "42% · 26 to dig"
   _ = screen.press("\r")
   expect screen.forecasts() == ""
@@ -447,7 +449,10 @@ test "each sinkhole has a forecast, and the chosen one's says what would be left
 test "a sinkhole with no route has no forecast and no marks" {
   var screen = Screen {}
   _ = screen.press("a\rdddd")
-  expect screen.forecasts() == "33% 33% 30% 32% ×" and screen.summary() == "No route"
+  expect screen.forecasts() == "33% 33% 30% 32% ×" and screen.summary() == "Cave plan / No route"
+  expect screen.turns() == "" and screen.widths() == ""
+  _ = screen.press("\t")
+  expect screen.forecasts() == "36% 37% 38% 38% ×" and screen.summary() == "Water plan / No route"
   expect screen.turns() == "" and screen.widths() == ""
 }
 
@@ -467,10 +472,11 @@ test "a forecast is what the spring shows once the marks on the screen are dug" 
   widths: List<Width>,
   spring: Spring,
   sinkhole: Sinkhole,
+  is_water_plan: Bool,
 ) {
   var rock = worn_rock(1, widths)
   var screen = Screen { app: App.resume(game_in(rock, spring)) }
-  _ = screen.press("aa" + "d".repeat(sinkhole))
+  _ = screen.press("aa" + "d".repeat(sinkhole) + if is_water_plan { "\t" } else { "" })
   if screen.turns() == "" { return }
 
   // Each label is for the next crack on the route that has that width.
@@ -488,4 +494,90 @@ test "a forecast is what the spring shows once the marks on the screen are dug" 
   shown = gauges(Screen { app: App.resume(game_in(rock, spring)) }.text())[Int(spring)]
   expect spent <= 5 and screen.summary().ends_with("Forecast " + shown.replace("·", "/"))
   expect screen.forecasts().words().get(sinkhole) == shown.words().first()
+}
+
+test "Tab switches to the water plan, and back" {
+  var screen = Screen {}
+  before = screen.press("\r")
+  _ = screen.press("\t")
+  expect screen.turns() == "→←←←→←←→→→"
+    and screen.summary() == "Water plan / Forecast 58% / 26 to dig"
+  expect screen.widths() == "3 3 3 1+2 1+2 3 2 1+1 3 3"
+  expect gauges(screen.text())[1] == "42% · 26 to dig"
+  expect screen.press("\t") == before
+}
+
+test "of routes with the same marks, the water plan shows the one with the least digging" {
+  var screen = Screen {}
+  _ = screen.press("\raa\t")
+  expect screen.turns() == "→→→→↓→←↓"
+    and screen.summary() == "Water plan / Forecast 59% / 25 to dig"
+  expect screen.widths().starts_with("1+1 1+1 1+1 1+1 1+1 ")
+}
+
+test "Tab does nothing while choosing a spring, paused or out of sight, or once the game is over" {
+  (app, keys, size) = each(
+    (App(1), "", (80, 24)),
+    (App(1), "\rp", (80, 24)),
+    (App(1), "\r\rp", (80, 24)),
+    (App.resume(Game(1, :middle)), "", (60, 10)),
+    (App.resume(bots.played_out(1, :middle, :quick)), "", (80, 24)),
+  )
+  var screen = Screen { app, session: ui.Session.new(size) }
+  before = screen.press(keys)
+  game = screen.app.game
+  expect screen.press("\t") == before and screen.app.game == game and game.plan == :cave
+}
+
+// Returns the turn's sign that's drawn in bold.
+fn Screen.bright_sign(edit self) -> Text {
+  frame = @session.render((edit provider) => with ui.View = edit provider { show(edit @app) })
+  bold = frame.runs()[1..20].flat_map(row => row.filter(run => run.style.bold))
+  bold
+    .flat_map(run => run.text.char_list())
+    .filter(c => c is '←' | '↓' | '→')
+    .map(c => "{c}")
+    .join("")
+}
+
+test "the water plan's route stays put when acid is spent, and the signs and prompt follow it" {
+  var screen = Screen {}
+  _ = screen.press("\r\t\r\x1b[C  ")
+  expect screen.turns() == "←←←→←←→→→"
+
+  // The lone 1 is on the sign for the turn that's off the route.
+  expect screen.widths() == "3 3 1 1+1 1+1 3 2 1+1 3 3"
+  screen.come_to_rest()
+  expect screen.text().contains("Choose a turn! ← follows") and screen.bright_sign() == "←"
+  expect screen.press("\t").contains("Choose a turn! ↓ needs") and screen.bright_sign() == "↓"
+}
+
+test "the water plan is worked out afresh in a crack that's off it" {
+  var screen = Screen {}
+  _ = screen.press("\r\t\r\x1b[C")
+  is_chosen_early = each(false, true)
+  if is_chosen_early {
+    _ = screen.press("\x1b[B")
+    expect screen.turns() == "←←←→←←→→→"
+    while screen.player().next_turn is not none { screen.wait(1) }
+  } else {
+    screen.come_to_rest()
+    _ = screen.press("\x1b[B")
+  }
+
+  expect screen.turns() == "←↓→←↓" and screen.summary() == "Water plan / 2 marked here"
+
+  // The first is the player's own crack, and the 2 is on the sign for the turn that's off the
+  // route.
+  expect screen.widths() == "1+2 3 2 1+2 3 3 2+1"
+}
+
+test "the water plan is worked out afresh on switching to it, and on reopening" {
+  var screen = Screen {}
+  _ = screen.press("\r\t\rd     ")
+  afresh = Plan.water.route(screen.app.game.rock(), screen.player())
+  expect afresh != screen.app.route()
+  expect App.resume(screen.app.game).route() == afresh
+  _ = screen.press("\t\t")
+  expect screen.app.route() == afresh
 }
