@@ -1,7 +1,8 @@
 // A season of rounds on one hill, and how it ends.
 import json { Json }
 import ./drop { Acid }
-import ./flow { Flow }
+import ./flow { Flow, all_rain }
+import ./gauge { percent_shown }
 import ./geology { HillNumber }
 import ./lattice { Sinkhole, Spring, Turn }
 import ./plan { Plan }
@@ -13,6 +14,11 @@ pub const season_rounds = 16
 
 type Rounds = Int where 0 <= it <= season_rounds
 
+type Water = Int where 0 <= it <= all_rain
+
+// Each spring's water, from west to east.
+type Outflow = List<Water> where it.size == 3 and it[0] + it[1] + it[2] == all_rain
+
 pub type Game {
   pub readonly hill: HillNumber,
   pub readonly spring: Spring,
@@ -22,9 +28,12 @@ pub type Game {
   pub readonly last_finishers: List<Spring> = [],
   pub readonly race: Race? = none,
   pub readonly plan: Plan = :cave,
+  // The springs as the last round began. Early releases didn't save it.
+  earlier_outflow: Outflow? = none,
 }
   claim @race is none or @rounds_played < season_rounds
   claim @rounds_played > 0 or @last_finishers.is_empty()
+  claim @rounds_played > 0 or @earlier_outflow is none
   claim every spring in Spring.all { @last_finishers.count(other => other == spring) <= 1 }
   claim if @race is some(current) { current.player().goal == @spring }
   claim if @race is some(current) { never_narrows(@settled, current.rock) }
@@ -132,6 +141,12 @@ pub fn Game.flow(self) -> Flow {
   flow.through(@settled)
 }
 
+// Returns how the last round changed a spring's shown percentage, or none if that isn't known.
+pub fn Game.last_change(self, spring: Spring) -> Int? {
+  earlier = try @earlier_outflow
+  percent_shown(@flow().at_spring(spring)) - percent_shown(earlier[Int(spring)])
+}
+
 pub fn Game.next_acid(self) -> Acid {
   claim result == ration(true, @spring, @last_finishers)
 
@@ -209,6 +224,8 @@ pub fn Game.tick(edit self) {
   edit current = @race else return
   current.tick()
   if current.is_over() {
+    water = flow.through(@settled)
+    @earlier_outflow = Spring.all.map(spring => Water(water.at_spring(spring)))
     @settled = current.rock
     @last_finishers = current.finishers
     @rounds_played += 1

@@ -461,3 +461,34 @@ test "Tab changes neither a finished game's save nor its picture" with scenarios
     expect read_file("caves/hill-1.txt") == old_picture.utf8()
   })
 }
+
+test "what the round did, and the plan, are still there on reopening" with scenarios {
+  on_machine(() => {
+    process = launch("Which spring")
+    press(process, "\r\r", "Choose a turn!")
+    for key in "dsasdas".chars {
+      process.type_text("{key}")
+      scenarios.wait(3s)
+    }
+
+    expect becomes_true(5s, () => screen_text(process).contains("Round 2 of"))
+    press(process, "\t", "Water plan")
+    quit(process)
+    screen = screen_text(launch("Water plan"))
+    for gauge in ["31% (+2) · 22 to dig", "38% (-4) · 26 to dig", "32% (+1) · 30 to dig"] {
+      expect screen.contains(gauge)
+    }
+  })
+}
+
+test "a game from before there were plans shows no changes until its next round ends"
+    with scenarios {
+  file = each(old_after_round_1, old_mid_race)
+  on_machine(() => {
+    write_file(first_file, file)
+    process = launch("Cave plan")
+    expect not screen_text(process).contains("% (")
+    play_round(process, 2)
+    expect screen_text(process).count("% (") == 3
+  })
+}

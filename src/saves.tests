@@ -16,6 +16,7 @@ data GameFile {
   last_finishers: List<Spring>,
   race: RaceFile?,
   plan: Text = "cave",
+  earlier_outflow: List<Int>?,
 }
 
 data RockFile { cracks: List<Crack> }
@@ -206,6 +207,12 @@ test "the plan is saved, and has to be one of the two" {
   game.switch_plan()
   expect opened(file_of(game))?.plan == :water
   expect is_refused(game, (edit file) => file.plan = "dry")
+}
+
+test "the water before the last round has to be all the rain, and there has to be such a round" {
+  outflow: List<Int> = each([], [5_000, 5_000], [3_000, 3_000, 3_000], [-1, 1, 10_000])
+  expect is_refused(after_rounds(1), (edit file) => file.earlier_outflow = outflow)
+  expect is_refused(after_rounds(0), (edit file) => file.earlier_outflow = [3_000, 3_000, 4_000])
 }
 
 test "a race's currents are those that it began with" {

@@ -35,7 +35,7 @@ pub fn draw(edit frame: Frame, app: App) {
     draw_labels(edit frame, route_labels(layout, game.rock(), route, marks))
   }
 
-  for spring in Spring.all { draw_spring(edit frame, layout, game, spring) }
+  for spring in Spring.all { draw_spring(edit frame, layout, game, spring, is_aiming) }
   if game.race is some(race) { draw_race(edit frame, layout, race, route, marks) }
 }
 
@@ -96,7 +96,7 @@ fn width_text(rock: Rock, at: Size, marks: [Size]) -> Text {
   if marks.has(at) { "{width}+{plan.units_on(marks, at)}" } else { "{width}" }
 }
 
-fn draw_spring(edit frame: Frame, layout: Layout, game: Game, spring: Spring) {
+fn draw_spring(edit frame: Frame, layout: Layout, game: Game, spring: Spring, shows_change: Bool) {
   tint = palette.of_spring(spring, game.spring)
   column = layout.point(spring.junction).cell().0
   water = game.flow()
@@ -105,7 +105,12 @@ fn draw_spring(edit frame: Frame, layout: Layout, game: Game, spring: Spring) {
   put_centered(edit frame, (column, layout.rows), "{waves} {name} {waves}", tint.style(bold: true))
 
   gauge = Gauge(game.rock(), water, spring)
-  reading = "{gauge.percent}% · {gauge.cave_text()}"
+  var reading = "{gauge.percent}%"
+  if shows_change and game.last_change(spring) is some(change) {
+    reading.add(if change < 0 { " ({change})" } else { " (+{change})" })
+  }
+
+  reading.add(" · {gauge.cave_text()}")
   put_centered(edit frame, (column, layout.rows + 1), reading, tint.style())
 }
 

@@ -91,7 +91,8 @@ fn game_in(rock: Rock, spring: Spring = :middle) -> Game {
 
 // Returns the springs' percentages as they read, from west to east.
 fn percentages(screen: Str) -> List<Int> {
-  line = screen.lines().first_where(line => line.contains("% ·")) else panic("there's no gauge")
+  line = screen.lines().first_where(line => line.contains("% ·") or line.contains(") ·"))
+    else panic("there's no gauge")
   line.words().filter_map(word => (try word.strip_suffix("%")).to_int())
 }
 
@@ -297,7 +298,8 @@ test "the race runs four times as fast once the player is out, and not before" {
 
 // Returns what's written under each spring's name, from west to east.
 fn gauges(screen: Str) -> List<Text> {
-  line = screen.lines().first_where(line => line.contains("% ·")) else panic("there's no gauge")
+  line = screen.lines().first_where(line => line.contains("% ·") or line.contains(") ·"))
+    else panic("there's no gauge")
   line.split_text("  ").filter(part => not part.is_blank()).map(part => Text(part.trim()))
 }
 
@@ -580,4 +582,34 @@ test "the water plan is worked out afresh on switching to it, and on reopening" 
   expect App.resume(screen.app.game).route() == afresh
   _ = screen.press("\t\t")
   expect screen.app.route() == afresh
+}
+
+test "each spring shows what the last round changed, but not in a race or once the game is over" {
+  var game = Game(1, each(Spring.all))
+  bot = each(bots.Bot.quick, :idle)
+  var before = Screen { app: App.resume(game) }.text()
+  expect not gauges(before).any(gauge => gauge.contains("("))
+  loop {
+    bots.play_round(edit game, bot)
+    var screen = Screen { app: App.resume(game) }
+    after = screen.text()
+    if game.outcome() is none {
+      for at, percent in percentages(after) {
+        change = percent - percentages(before)[at]
+        sign = if change < 0 { "-" } else { "+" }
+        expect gauges(after)[at].starts_with("{percent}% ({sign}{change.abs()}) · ")
+      }
+    }
+
+    expect not gauges(screen.press("\r")).any(gauge => gauge.contains("("))
+    if game.outcome() is not none { break }
+    before = after
+  }
+}
+
+test "a round on the cave plan with no acid spent leaves these changes" {
+  var screen = at_sinkhole()
+  screen.descend("dsasdas")
+  expect gauges(screen.text())
+    == ["31% (+2) · 22 to dig", "38% (-4) · 26 to dig", "32% (+1) · 30 to dig"]
 }
