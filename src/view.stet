@@ -17,15 +17,18 @@ const min_columns = 80
 const min_rows = 24
 const keepsake_size = (100, 30)
 
+// It has to fit in a window of 80 by 24.
 const instructions = """
   Make your spring run: give it over half of the hill's water, and a cave from a sinkhole with every crack {cave_width} or wider. The rains last {season_rounds} rounds.
 
   ← ↓ →  Choose your next turn (or a s d). Choose early to keep moving.
   Space  Spend one acid to widen the crack that you're in by one.
+  Tab    Switch the white route. The cave plan needs the least digging, and
+         the water plan gains the most water, and stays put as you follow it.
 
-  Numbers are widths. A turn marked × can't reach your spring. Wide cracks are faster, and draw more water in later rounds. Beat the rival drops down, and you'll carry more acid next time.
+  Numbers are widths, and 1+2 marks a crack 1 wide for 2 of your acid. In a race, the marks are spread again from the acid that you have left. Each sinkhole forecasts your spring's water after its marks, and the top left adds what would be left to dig. Forecasts leave out the rivals' digging. A sinkhole or turn marked × can't reach your spring. At a spring, (-4) is what the last round did to its percentage.
 
-  Blue water is yours. To steal a rival's, meet its stream and dig a wider way out than it has.
+  Wide cracks are faster, and draw more water in later rounds. Beat the rival drops down, and you'll carry more acid next time. Blue water is yours. To steal a rival's, meet its stream and dig a wider way out than it has.
   """
 
 pub fn show(edit app: App) {
@@ -56,7 +59,7 @@ fn play(edit app: App) {
 }
 
 fn pause_dialog(edit app: App) {
-  ui.dialog("pause", "Paused", width: :fixed(74), gap: 1, () => {
+  ui.dialog("pause", "Paused", width: :fixed(80), gap: 1, () => {
     ui.text(instructions)
     ui.label("Enter carry on   q quit", align: :center)
     for key in [tui.Key.enter, :escape, :char('?'), :char('p')] {
@@ -144,11 +147,17 @@ fn last_result(game: Game) -> Str {
 
 fn advice(app: App) -> Text {
   survey = Survey(app.game.rock(), app.game.spring)
-  if not survey.leads_to_spring(app.sinkhole) { return "No route from here reaches your spring." }
-  if survey.routes().any(route => route.sinkhole == app.sinkhole and route.acid_needed == 0) {
-    return "This route is a cave. Tap another sinkhole!"
+  has_route = survey.leads_to_spring(app.sinkhole)
+  if app.game.plan is :cave and survey.has_cave() {
+    if not has_route { return "No route from here. Tab shows where water is." }
+    if survey.routes().any(route => route.sinkhole == app.sinkhole and route.acid_needed == 0) {
+      return "This route is a cave. Tab shows where water is."
+    }
+
+    return "You have a cave. Tab shows where water is."
   }
 
+  if not has_route { return "No route from here reaches your spring." }
   if survey.has_cave() { return "Now dig to take over half of the water." }
   "Widen a whole route to {cave_width} for a cave."
 }

@@ -77,12 +77,26 @@ test "a notice gives way to the prompt, which suggests a turn" {
   expect screen.text().contains("Choose a turn! → needs the least digging.")
 }
 
-test "a player with a cave but too little water is sent to another sinkhole" {
+test "a player with a cave but too little water is pointed to Tab, until they press it" {
   var game = Game(1, :west)
-  while not Survey(game.rock(), :west).has_cave() { bots.play_round(edit game, :quick) }
+  while not Survey(game.rock(), :west).has_cave() {
+    expect not Screen { app: App.resume(game) }.text().contains("Tab shows")
+    bots.play_round(edit game, :quick)
+  }
+
   var screen = Screen { app: App.resume(game) }
-  expect screen.press("aa").contains("This route is a cave. Tap another sinkhole!")
-  expect screen.press("dd").contains("Now dig to take over half of the water.")
+  expect screen.press("aa").contains("This route is a cave. Tab shows where water is.")
+  expect screen.press("dd").contains("You have a cave. Tab shows where water is.")
+  expect screen.press("dd").contains("No route from here. Tab shows where water is.")
+  expect screen.press("\t").contains("No route from here reaches your spring.")
+  expect screen.press("aaaa").contains("Now dig to take over half of the water.")
+}
+
+test "all of the help fits in 80 by 24" {
+  lines = Screen {}.press("?").lines().map(line => line.replace("│", " "))
+  help = lines.join(" ").words().list().join(" ")
+  expect help.contains(instructions.words().list().join(" ") + " Enter carry on q quit")
+  expect help.contains("Forecasts leave out the rivals' digging.")
 }
 
 fn game_in(rock: Rock, spring: Spring = :middle) -> Game {
