@@ -9,8 +9,13 @@ fn drawn(app: App, size: (Int, Int)) -> Text {
 
 fn player_of(app: App) -> Drop { app.game.race?.player() else panic("it's racing") }
 
-fn at_sinkhole(hill: HillNumber, sinkhole: Sinkhole, chosen: Plan = :cave) -> App {
-  var game = Game(hill, :middle)
+fn at_sinkhole(
+  hill: HillNumber,
+  sinkhole: Sinkhole,
+  spring: Spring = :middle,
+  chosen: Plan = :cave,
+) -> App {
+  var game = Game(hill, spring)
   if chosen is :water { game.switch_plan() }
   game.start_round(sinkhole)
   App.resume(game)
@@ -74,10 +79,11 @@ test "every turn's sign can be read, at every junction" (
   hill: HillNumber,
   columns: Columns,
   rows: Rows,
+  spring: Spring,
   chosen: Plan,
 ) {
   var seen = Set<Int>()
-  var waiting = List.filled_by(sinkhole_count, at => at_sinkhole(hill, at, chosen))
+  var waiting = List.filled_by(sinkhole_count, at => at_sinkhole(hill, at, spring, chosen))
   while waiting.pop() is some(app) {
     expect_readable(app, (columns, rows))
     for crack in app.game.rock().cracks {
@@ -98,4 +104,22 @@ test "the numbers on the suggested route are its widths and marks, from the top 
   app = App.resume(Game(hill, spring))
   route = Survey(app.game.rock(), spring).cracks_from(app.sinkhole)
   expect labels_on(app, (100, 40)) == route.map(at => reading(app, at))
+}
+
+test "between rounds, every sinkhole's forecast and marks can be read on either plan" (
+  hill: HillNumber,
+  columns: Columns,
+  rows: Rows,
+  spring: Spring,
+  chosen: Plan,
+) {
+  var app = App.resume(Game(hill, spring))
+  if chosen is :water { app.switch_plan() }
+  for turn in [Turn.left, :left, :right, :right, :right, :right] {
+    app.turn(turn)
+    expect labels_on(app, (columns, rows)) == app.route().map(at => reading(app, at))
+    sky = drawn(app, (columns, rows)).lines()[0].replace("(●)", " ").replace("▽", " ")
+    expect sky.words().map(word => Text(word))
+      == app.forecasts.map(found => found.map(it => "{it.gauge.percent}%") else "×")
+  }
 }
