@@ -1,10 +1,12 @@
 // The state of the interface, and what each key does to it.
 import ./drop { Drop, Refusal }
+import ./flow
 import ./game { Game, Outcome, is_same_but_for_plan }
+import ./gauge { Gauge }
 import ./geology { HillNumber }
 import ./lattice { Sinkhole, Spring, Turn, sinkhole_count }
-import ./plan { Forecast, Plan }
-import ./rock { never_narrows }
+import ./plan { Forecast, Plan, is_dug }
+import ./rock { Rock, never_narrows }
 import ./survey { Survey }
 
 // Once the player is out, the rivals finish this many times as fast.
@@ -25,6 +27,9 @@ pub type App {
   pub readonly is_cave_saved: Bool = false,
   is_choosing_spring: Bool = false,
 }
+  // The forecasts are never out of date.
+  claim @forecasts == forecasts_in(@game)
+
   // Once the spring is chosen, no key starts the game again, narrows a crack or alters an ending.
   claim every method {
     if not (old self).is_choosing_spring {
@@ -95,6 +100,15 @@ pub fn App.marks(self) -> List<Size> {
   // **The marks never add up to more acid than the player has.**
   claim result.size
     <= (if @game.race is some(race) { race.player().acid } else { @game.next_acid() })
+
+  // Between rounds, they're the marks that the chosen sinkhole's forecast is for.
+  claim if @stage() is :choosing_sinkhole and @forecasts[@sinkhole] is some(forecast) {
+    every after: Rock {
+      if is_dug(@game.rock(), result, after) {
+        forecast.gauge == Gauge(after, flow.through(after), @game.spring)
+      }
+    }
+  }
 
   plan.marks_for(@game.rock(), @route(), @game.race?.player().acid else @game.next_acid())
 }

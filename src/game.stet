@@ -221,6 +221,12 @@ pub fn Game.tick(edit self) {
     }
   }
 
+  // It keeps the springs' water as it began, to show what it changed.
+  claim if has_ended_round(old self, self) {
+    @earlier_outflow is some(earlier)
+      and every spring: Spring { earlier[Int(spring)] == (old self).flow().at_spring(spring) }
+  }
+
   edit current = @race else return
   current.tick()
   if current.is_over() {

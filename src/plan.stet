@@ -45,6 +45,10 @@ pub fn marks_for(rock: Rock, route: [Size], acid: Acid) -> List<Size> {
   // **The marks never add up to more acid than there is.**
   claim result.size <= acid
 
+  // They're all on the route, and take no crack past 9. Acid is left over only when none has room.
+  claim every at in result { route.has(at) and marked_width(rock, result, at) <= 9 }
+  claim result.size == acid or every at in route { marked_width(rock, result, at) == 9 }
+
   var marks = List<Size>()
   for _ in 0..acid {
     narrowest = route.min_by(at => rock.cracks[at].width + units_on(marks, at)) else break
@@ -55,16 +59,46 @@ pub fn marks_for(rock: Rock, route: [Size], acid: Acid) -> List<Size> {
   marks
 }
 
+pub spec fn marked_width(rock: Rock, marks: [Size], crack: Int) -> Int {
+  rock.cracks[crack].width + marks.count(at => at == crack)
+}
+
+// Whether `after` is `before` with these marks, and nothing else, dug.
+pub spec fn is_dug(before: Rock, marks: [Size], after: Rock) -> Bool {
+  after.cracks.size == before.cracks.size and every at in 0..before.cracks.size {
+    after.cracks[at].course == before.cracks[at].course
+      and after.cracks[at].width == marked_width(before, marks, at)
+  }
+}
+
 pub fn units_on(marks: [Size], crack: Size) -> Int { marks.count(at => at == crack) }
 
 fn dug(rock: Rock, marks: [Size]) -> Rock {
+  claim is_dug(rock, marks, result)
+
   var after = copy rock
-  for at in marks { after.widen(at) }
+  for done, at in marks {
+    invariant is_dug(rock, marks[..done], after)
+
+    after.widen(at)
+  }
+
   after
 }
 
 // Returns none if the drop has no route.
 pub fn Plan.forecast(self, rock: Rock, drop: Drop) -> Forecast? {
+  claim (result is none) == @route(rock, drop).is_empty()
+
+  // **It's exactly what the spring would show if the route's marks, and nothing else, were dug.**
+  claim if result is some(found) {
+    found.route == @route(rock, drop) and every after: Rock {
+      if is_dug(rock, marks_for(rock, found.route, drop.acid), after) {
+        found.gauge == Gauge(after, flow.through(after), drop.goal)
+      }
+    }
+  }
+
   route = @route(rock, drop)
   if route.is_empty() { return none }
   after = dug(rock, marks_for(rock, route, drop.acid))
