@@ -77,12 +77,7 @@ fn dug(rock: Rock, marks: [Size]) -> Rock {
   claim is_dug(rock, marks, result)
 
   var after = copy rock
-  for done, at in marks {
-    invariant is_dug(rock, marks[..done], after)
-
-    after.widen(at)
-  }
-
+  for at in marks { after.widen(at) }
   after
 }
 
