@@ -1,5 +1,5 @@
 // Plays a round of the built program, PROGRAM, on a terminal of its own, and then starts it again
-// to see that the round was saved.
+// to see that the round and the plan were saved.
 import exec
 import net
 import settings
@@ -41,7 +41,7 @@ fn with_game<E>(play: fn(net.Conn, edit tui.Pane) fails E) {
 fn main() {
   with_game((terminal, edit screen) => {
     wait_for(terminal, edit screen, "Which spring")
-    terminal.add("a\r\r".bytes)
+    terminal.add("a\r\t\r".bytes)
     wait_for(terminal, edit screen, "Choose a turn!")
 
     // One of these turns is always open.
@@ -55,5 +55,7 @@ fn main() {
   with_game((terminal, edit screen) => {
     wait_for(terminal, edit screen, "Round 2 of 16")
     wait_for(terminal, edit screen, "[Alder Well]")
+    wait_for(terminal, edit screen, "Water plan")
+    wait_for(terminal, edit screen, "% (")
   })
 }
