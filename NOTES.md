@@ -16,6 +16,9 @@ None.
 10. A forecast is exactly what my spring would show if its marks, and nothing else, were dug.
 11. The marks never add up to more acid than I have.
 12. Showing or switching plans never changes the rock, my acid or the race.
+13. Nothing is started again without my yes.
+14. A hill that I start again plays exactly as it would in a new folder.
+15. Starting one hill again never changes another hill.
 
 ## Other rules
 - Fresh cracks are 1 to 3 wide. One that's 9 wide is no longer a tight place, and takes no acid.
@@ -38,7 +41,11 @@ None.
 - A hill's number always gives the same cracks. Each spring starts with at least 28% of the water, and can be reached from at least four sinkholes.
 - Percentages are rounded up, so 51% always means more than half, and they may add up to over 100.
 - The game is saved after each round, and on quitting or a signal, even in mid-race. A race needn't be saved while it runs, so a kill, or a signal while the terminal is hung, can lose that one race.
-- A finished hill stays finished, whether won, lost or drawn. To play it again, use another folder. If its game is deleted or put back to an earlier round, and its picture is still there, the hill won't open until the picture is moved. If another finished game, a picture or a damaged file turns up for a hill during play, saving fails until that's moved.
+- Between rounds, or once the game is over, r asks "Start this hill again?". It does nothing in a race, or while I'm paused or choosing a spring. y says yes, n or Esc says no, q saves and quits, and other keys do nothing. While the window is too small, r does nothing and the question waits.
+- After yes, I choose a spring on the fresh hill, starting on the one that I had. Until I've chosen, the old game is still the hill's. The new one is saved within a second of my choice, and from then on like any other.
+- Starting again replaces an unfinished game. A finished one keeps its file and its picture, whether won, lost or drawn, and the new game takes the hill's next number. A hill always opens at its highest number.
+- A finished game isn't started again until its cave is saved (rule 6), so if that save fails, yes only shows why. An unfinished one is started again even if saving fails, and its save is tried again until I've chosen a spring.
+- If a hill's latest game is deleted or put back to an earlier round, and its picture is still there, the hill won't open until the picture is moved. If another finished game, a later game, a picture or a damaged file turns up in the way of the game that I'm playing, saving fails until that's moved.
 - A finished game whose picture has gone gets a new one when it's opened.
 - A save that fails is shown and tried again. Only one copy of the program can use a folder at a time. If the folder is moved during play, the saves follow it, and if it's deleted they fail. The folder can be a link, but the files in it can't.
 - A damaged file is refused and left alone. So is one that breaks the rules: its cracks have to be its hill's own, no narrower than they were, and no wider than the acid allows.
