@@ -9,7 +9,7 @@ import extra/term_ui as ui
 import ./app { App }
 import ./game { Game }
 import ./geology { HillNumber }
-import ./saves { Saves }
+import ./saves { Saves, Slot }
 import ./view
 
 // Race raindrops down the cracks in a hill, until your route becomes a cave.
@@ -24,8 +24,8 @@ Options is cli.Cli { hill as "--hill N", folder as "--folder DIR" }
 const time_to_stop = 5s
 const save_interval = 250ms
 
-// `saved` is the game that this hill's file holds.
-type State { app: App, saved: Game? }
+// `saved` is the game that the slot's file holds.
+type State { app: App, slot: Slot, saved: Game? }
 
 claim never uses Saves.save except [State.save]
 
@@ -33,10 +33,11 @@ claim never uses Saves.save except [State.save]
 claim never uses files except [files.read, Saves.open, Saves.save, io.Folder.save_new]
 
 fn open_hill(saves: Saves, hill: HillNumber) -> State {
-  saved = saves.load(hill)
+  slot = saves.last_slot(hill)
+  saved = saves.load(slot)
   var app = if saved is some(game) { App.resume(game) } else { App(hill) }
-  if app.stage() is :over(_) and saves.has_picture(hill) { app.mark_cave_saved() }
-  State { app, saved }
+  if app.stage() is :over(_) and saves.has_picture(slot) { app.mark_cave_saved() }
+  State { app, slot, saved }
 }
 
 fn State.is_saved(self) -> Bool {
@@ -50,20 +51,22 @@ fn State.is_saved(self) -> Bool {
 fn State.save(edit self, saves: Saves) {
   // However it ended, a cave isn't called saved until its game and a picture have been.
   claim before App.mark_cave_saved(app) {
-    Saves.save(game: app.game) returned _ and Saves.save_picture(hill: app.game.hill) returned _
+    any Saves.save(_, slot, game) returned _ {
+      game == app.game and Saves.save_picture(slot: slot) returned _
+    }
   }
 
-  claim before Saves.save_picture(_, hill) {
-    any Saves.save(_, game) returned _ { game.hill == hill and game.outcome() is not none }
+  claim before Saves.save_picture(_, slot) {
+    any Saves.save(_, place, game) returned _ { place == slot and game.outcome() is not none }
   }
 
   if @is_saved() { return }
-  saves.save(@app.game)
+  saves.save(@slot, @app.game)
   @saved = @app.game
 
   // The picture comes second, since a finished game can draw it again after a crash.
   if @app.stage() is :over(outcome) {
-    saves.save_picture(@app.game.hill, view.keepsake(@app, outcome))
+    saves.save_picture(@slot, view.keepsake(@app, outcome))
     @app.mark_cave_saved()
   }
 

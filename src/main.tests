@@ -492,3 +492,44 @@ test "a game from before there were plans shows no changes until its next round 
     expect screen_text(process).count("% (") == 3
   })
 }
+
+const second_file = "caves/hill-1-game-2.json"
+
+test "a hill opens at its latest game, which gets a picture of its own" with scenarios {
+  on_machine(() => {
+    write_file(first_file, old_finished)
+    write_file("caves/hill-1.txt", "my cave")
+    write_file(second_file, json.encode(bots.about_to_end(:middle, :idle)))
+    quit(launch("The rains have ended"))
+    saved = read_file("caves/hill-1-game-2.txt") else panic("there's no picture")
+    expect saved.starts_with("Hill 1. The rains have ended")
+    expect read_file(first_file) == old_finished.utf8()
+      and read_file("caves/hill-1.txt") == "my cave"
+  })
+}
+
+test "a later game that's damaged, or only a picture, is refused" with scenarios {
+  (name, complaint) = each(
+    ("hill-1-game-2.json", "hill-1-game-2.json is damaged"),
+    ("hill-1-game-2.txt", "hill-1-game-2.txt has no finished game"),
+  )
+  on_machine(() => {
+    write_file(first_file, old_finished)
+    write_file("caves/{name}", "my cave")
+    ended = run_command("")
+    expect ended.exit_code == 1 and ended.stderr.contains(complaint)
+    expect read_file("caves/{name}") == "my cave"
+  })
+}
+
+test "a save fails if a later game that's copied in during play would hide it" with scenarios {
+  on_machine(() => {
+    process = launch("Which spring")
+    press(process, "a\r", "You carry")
+    write_file(second_file, old_after_round_1)
+    process.type_text("q")
+    expect process.wait_for_exit(1s) == 1
+    expect process.terminal_output().contains("hill-1-game-2 is a later game")
+    expect read_file(second_file) == old_after_round_1.utf8()
+  })
+}

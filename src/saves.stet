@@ -1,9 +1,16 @@
-// The folder of saved games, which has a file for each hill and a picture of each final cave.
+// The folder of saved games, which has a file for each game and a picture of each final cave.
 import error
 import io
 import json
+import system { unquoted_line }
 import ./game { Game }
 import ./geology { HillNumber }
+
+type GameNumber = Int where it >= 1
+
+// Names the files of one of a hill's games. A finished game keeps its slot for good, and the hill's
+// next game takes the next one.
+pub data Slot { hill: HillNumber, number: GameNumber = 1 }
 
 // While one of these exists, no other copy of the program can use the folder. It's held open, so
 // that saves go to the folder that's locked even if that's moved.
@@ -20,64 +27,94 @@ pub fn Saves.open(path: Path) -> Saves {
 
 // Returns the highest hill that has a saved game.
 pub fn Saves.last_hill(self) -> HillNumber? {
-  @folder.list_names().filter_map(name => hill_of(name)).max()
+  @folder.list_names().filter_map(name => slot_of(name, ".json")?.hill).max()
 }
 
-fn game_file(hill: HillNumber) -> Text { "hill-{hill}.json" }
+// Returns where the hill's game is, or would be. A picture counts too, so that `load` notices one
+// whose game has gone.
+pub fn Saves.last_slot(self, hill: HillNumber) -> Slot {
+  claim if succeeds { result.hill == hill }
 
-fn picture_file(hill: HillNumber) -> Text { "hill-{hill}.txt" }
-
-fn hill_of(name: Str) -> HillNumber? {
-  claim if result is some(hill) { name == game_file(hill) }
-
-  digits = try (try name.strip_prefix("hill-")).strip_suffix(".json")
-  hill = try HillNumber.of(try digits.to_int())
-  if name == game_file(hill) { hill } else { none }
+  slots = @folder.list_names().filter_map(name => slot_of(name, ".json") else slot_of(name, ".txt"))
+  Slot {
+    hill,
+    number: slots.filter(slot => slot.hill == hill).map(slot => slot.number).max() else 1,
+  }
 }
 
-// Returns none if the hill hasn't been played. A damaged file is a failure, since a new game would
+fn Slot.stem(self) -> Text {
+  if @number == 1 { "hill-{@hill}" } else { "hill-{@hill}-game-{@number}" }
+}
+
+fn game_file(slot: Slot) -> Text { "{slot.stem()}.json" }
+
+fn picture_file(slot: Slot) -> Text { "{slot.stem()}.txt" }
+
+fn slot_of(name: Str, extension: Str) -> Slot? {
+  claim if result is some(slot) { name == "{slot.stem()}{extension}" }
+
+  (hill, number) = (try (try name.strip_prefix("hill-")).strip_suffix(extension)).cut_text("-game-")
+  slot = Slot {
+    hill: try HillNumber.of(try hill.to_int()),
+    number: try GameNumber.of(try (number else "1").to_int()),
+  }
+
+  if name == "{slot.stem()}{extension}" { slot } else { none }
+}
+
+// Returns none if the slot hasn't been played. A damaged file is a failure, since a new game would
 // be saved over it, and so is a picture whose finished game has gone.
-pub fn Saves.load(self, hill: HillNumber) -> Game? {
-  found = @read_game(hill)
-  if found?.outcome() is none and @has_picture(hill) {
-    fail error.other("hill-{hill}.txt has no finished game. Move it to play that hill")
+pub fn Saves.load(self, slot: Slot) -> Game? {
+  found = @read_game(slot)
+  if found?.outcome() is none and @has_picture(slot) {
+    fail error.other(
+      "{unquoted_line(picture_file(slot))} has no finished game. Move it to play that hill"
+    )
   }
 
   found
 }
 
-fn Saves.read_game(self, hill: HillNumber) -> Game? {
-  bytes = @folder.read(game_file(hill)) catch io.Error { reason: :missing, .. } { return none }
+fn Saves.read_game(self, slot: Slot) -> Game? {
+  bytes = @folder.read(game_file(slot)) catch io.Error { reason: :missing, .. } { return none }
   game = json.decode_saved<Game>(bytes) catch e {
-    fail error.other("hill-{hill}.json is damaged: {e}")
+    fail error.other("{unquoted_line(game_file(slot))} is damaged: {e}")
   }
 
-  if game.hill != hill or not game.is_consistent() {
-    fail error.other("hill-{hill}.json is damaged: its parts don't agree")
+  if game.hill != slot.hill or not game.is_consistent() {
+    fail error.other("{unquoted_line(game_file(slot))} is damaged: its parts don't agree")
   }
 
   game
 }
 
-pub fn Saves.has_picture(self, hill: HillNumber) -> Bool { @folder.exists(picture_file(hill)) }
+pub fn Saves.has_picture(self, slot: Slot) -> Bool { @folder.exists(picture_file(slot)) }
 
-pub fn Saves.save(self, game: Game) {
+pub fn Saves.save(self, slot: Slot, game: Game) {
+  require slot.hill == game.hill
+
   // **It never replaces a finished game with another,** or a file that it couldn't read.
   claim never uses files except [files.read, io.Folder.save]
   claim before io.Folder.save(_, name) {
-    name == game_file(game.hill)
-      and last Saves.load(hill: game.hill) returned found
+    name == game_file(slot)
+      and last Saves.load(slot: slot) returned found
       and (if found is some(there) { there.outcome() is none or there == game })
   }
 
-  if @load(game.hill) is some(there) and there.outcome() is not none and there != game {
-    fail error.other("hill-{game.hill}.json now holds another game, which is finished")
+  // The hill would open at the later one, and this save would never be seen.
+  latest = @last_slot(slot.hill)
+  if latest.number > slot.number {
+    fail error.other("{unquoted_line(latest.stem())} is a later game of this hill")
   }
 
-  @folder.save(game_file(game.hill), json.encode(game))
+  if @load(slot) is some(there) and there.outcome() is not none and there != game {
+    fail error.other("{unquoted_line(game_file(slot))} now holds another game, which is finished")
+  }
+
+  @folder.save(game_file(slot), json.encode(game))
 }
 
 // A picture that's there already is kept. It may be from a try that was reported as failed.
-pub fn Saves.save_picture(self, hill: HillNumber, picture: Str) {
-  @folder.save_new(picture_file(hill), picture) catch io.Error { reason: :exists, .. } {}
+pub fn Saves.save_picture(self, slot: Slot, picture: Str) {
+  @folder.save_new(picture_file(slot), picture) catch io.Error { reason: :exists, .. } {}
 }

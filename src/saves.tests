@@ -46,7 +46,7 @@ fn file_of(game: Game) -> GameFile { json.decode<GameFile>(json.encode(game)) }
 fn opened(file: GameFile) -> Game? {
   saves = Saves.open("caves")
   io.save("caves/hill-{file.hill}.json", json.encode(file))
-  saves.load(file.hill) catch e {
+  saves.load(Slot { hill: file.hill }) catch e {
     expect "{e}".contains("is damaged")
     none
   }
@@ -221,4 +221,21 @@ test "a race's currents are those that it began with" {
 
 test "a drop that hasn't entered a crack is at a sinkhole" {
   expect is_refused(racing(0), (edit file) => file.current().drops[0].junction = 66)
+}
+
+test "a file's name gives back its slot, so no two slots share a file" (slot: Slot) {
+  expect slot_of(game_file(slot), ".json") == slot and slot_of(picture_file(slot), ".txt") == slot
+  expect slot_of(game_file(slot), ".txt") is none and slot_of(picture_file(slot), ".json") is none
+}
+
+test "a hill's last slot is its highest, whatever else is in the folder" {
+  saves = Saves.open("caves")
+  names = [
+    "hill-1.json", "hill-1-game-9.json", "hill-1-game-10.json", "hill-12-game-30.json",
+    "hill-3-game-2.txt", "hill-2-game-02.json", "hill-2-game-0.json", "hill-20-game-1.json",
+    "hill-2-game-.json", "hill-2-game-5.json.bak", "hill-30-game-2.txt",
+  ]
+  for name in names { io.save("caves/{name}", "") }
+  expect [1, 2, 3, 12].map(hill => saves.last_slot(HillNumber(hill)).number) == [10, 1, 2, 30]
+  expect saves.last_hill() == 12
 }
