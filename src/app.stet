@@ -22,6 +22,7 @@ pub type App {
   // Why the last key did nothing.
   pub readonly notice: Text = "",
   pub readonly is_paused: Bool = false,
+  pub readonly restart: Restart = :not_asked,
   pub readonly save_problem: Text? = none,
   // Whether the finished game and its picture are both on the disk.
   pub readonly is_cave_saved: Bool = false,
@@ -30,7 +31,8 @@ pub type App {
   // The forecasts are never out of date.
   claim @forecasts == forecasts_in(@game)
 
-  // Once the spring is chosen, no key starts the game again, narrows a crack or alters an ending.
+  // Once the spring is chosen, no key resets this game, narrows a crack or alters an ending.
+  // Starting the hill again takes a new App.
   claim every method {
     if not (old self).is_choosing_spring {
       not @is_choosing_spring
@@ -46,8 +48,11 @@ pub type App {
 
 pub type Stage = choosing_spring | choosing_sinkhole | racing | over(Outcome)
 
-pub fn App.new(hill: HillNumber) -> App {
-  App { ..App.resume(Game(hill, :middle)), is_choosing_spring: true }
+// How far the question "Start this hill again?" has got.
+pub type Restart = not_asked | asking | agreed
+
+pub fn App.new(hill: HillNumber, spring: Spring = :middle) -> App {
+  App { ..App.resume(Game(hill, spring)), is_choosing_spring: true }
 }
 
 pub fn App.resume(take game: Game) -> App {
@@ -182,6 +187,16 @@ pub fn App.tick(edit self) {
   @forecasts = forecasts_in(@game)
   @water_route = water_route_in(@game, @water_route)
 }
+
+pub fn App.ask_to_restart(edit self) {
+  if @stage() is :choosing_sinkhole | :over(_) { @restart = :asking }
+}
+
+pub fn App.agree_to_restart(edit self) {
+  if @restart is :asking { @restart = :agreed }
+}
+
+pub fn App.cancel_restart(edit self) { @restart = :not_asked }
 
 pub fn App.set_save_problem(edit self, take problem: Text?) { @save_problem = problem }
 

@@ -25,7 +25,7 @@ const time_to_stop = 5s
 const save_interval = 250ms
 
 // `saved` is the game that the slot's file holds.
-type State { app: App, slot: Slot, saved: Game? }
+type State { app: App, slot: Slot, saved: Game?, was_started_again: Bool = false }
 
 claim never uses Saves.save except [State.save]
 
@@ -76,7 +76,10 @@ fn State.save(edit self, saves: Saves) {
 // Play goes on after a failure, and the save is tried again.
 fn autosave(edit state: State, saves: Saves) {
   has_new_round = state.app.game.rounds_played > (state.saved?.rounds_played else 0)
-  is_due = has_new_round or (state.app.stage() is :over(_) and not state.is_saved())
+
+  // Until a game that was started again has been saved, its hill would open at the old one.
+  is_urgent = state.app.stage() is :over(_) or (state.was_started_again and state.saved is none)
+  is_due = has_new_round or (is_urgent and not state.is_saved())
   if is_due and ui.every("save", save_interval) {
     state.save(saves) catch e { state.app.set_save_problem("Not saved: {e}") }
   }
@@ -90,14 +93,30 @@ fn next_hill(edit state: State, saves: Saves) {
   state = open_hill(saves, next) catch e { return state.app.set_save_problem("Can't move on: {e}") }
 }
 
+// The old game is saved first, since it's still the hill's until a spring is chosen. If it's
+// finished it keeps its slot, so that no final cave is overwritten.
+fn start_again(edit state: State, saves: Saves) {
+  state.app.cancel_restart()
+  state.save(saves) catch e { return state.app.set_save_problem("Not saved: {e}") }
+  if state.app.stage() is :over(_) {
+    state.slot.number = state.slot.number.checked_add(1) else return
+  }
+
+  app = App(state.app.game.hill, state.app.game.spring)
+  state = State { app, slot: state.slot, saved: none, was_started_again: true }
+}
+
 // Takes over the terminal, runs the view until it ends, and then puts the terminal back.
 fn run_on_screen(edit state: State, saves: Saves) -> ui.Ending {
   options = ui.Options { uses_mouse: false }
   (ending, received) = terminal.full_screen(time_to_stop, screen => with ScreenIo = screen.io() {
     ui.run(edit state, options, (edit draft, edit provider) => with ui.View = edit provider {
       view.show(edit draft.app)
+      if draft.app.restart is :agreed { start_again(edit draft, saves) }
       autosave(edit draft, saves)
-      if draft.app.stage() is :over(_) and ui.is_pressed(:char('n')) {
+      if draft.app.stage() is :over(_)
+          and draft.app.restart is :not_asked
+          and ui.is_pressed(:char('n')) {
         next_hill(edit draft, saves)
       }
     })

@@ -7,7 +7,7 @@ import server/scenarios {
 }
 import ./bots { Bot }
 import ./flow
-import ./lattice { Spring }
+import ./lattice { Spring, Turn }
 import ./picture { Layout }
 import ./rock { Rock }
 
@@ -465,13 +465,8 @@ test "Tab changes neither a finished game's save nor its picture" with scenarios
 test "what the round did, and the plan, are still there on reopening" with scenarios {
   on_machine(() => {
     process = launch("Which spring")
-    press(process, "\r\r", "Choose a turn!")
-    for key in "dsasdas".chars {
-      process.type_text("{key}")
-      scenarios.wait(3s)
-    }
-
-    expect becomes_true(5s, () => screen_text(process).contains("Round 2 of"))
+    press(process, "\r", "You carry")
+    play_first_round(process)
     press(process, "\t", "Water plan")
     quit(process)
     screen = screen_text(launch("Water plan"))
@@ -531,5 +526,238 @@ test "a save fails if a later game that's copied in during play would hide it" w
     expect process.wait_for_exit(1s) == 1
     expect process.terminal_output().contains("hill-1-game-2 is a later game")
     expect read_file(second_file) == old_after_round_1.utf8()
+  })
+}
+
+const question = "Start this hill again?"
+const fresh_gauges = ["29% · 25 to dig", "42% · 26 to dig", "31% · 33 to dig"]
+const round_2_gauges = ["31% (+2) · 22 to dig", "38% (-4) · 26 to dig", "32% (+1) · 30 to dig"]
+
+fn shows_all(process: HostProcess, texts: [Str]) -> Bool {
+  screen = screen_text(process)
+  texts.all(text => screen.contains(text))
+}
+
+// Returns what's written beside the sinkholes, from west to east.
+fn forecasts(process: HostProcess) -> Text {
+  sky = screen_text(process).lines()[1].replace("(●)", " ")
+  sky.words().filter(word => word.ends_with("%") or word == "×").join(" ")
+}
+
+// Takes → ↓ ← ↓ → ← ↓ from the chosen sinkhole, and spends no acid.
+fn play_first_round(process: HostProcess) {
+  press(process, "\r", "Choose a turn!")
+  for key in "dsasdas".chars {
+    process.type_text("{key}")
+    scenarios.wait(3s)
+  }
+
+  expect becomes_true(5s, () => screen_text(process).contains("Round 2 of"))
+}
+
+// Opens hill 1 as that round leaves it.
+fn launch_round_2(arguments: Str = "") -> HostProcess {
+  var game = Game(1, :middle)
+  game.start_round(2)
+  for turn in [Turn.right, :down, :left, :down, :right, :left, :down] {
+    expect game.steer(turn)
+    for _ in 0..60 { game.tick() }
+  }
+
+  write_file(first_file, json.encode(game))
+  process = launch("Round 2 of", arguments)
+  expect shows_all(process, round_2_gauges)
+  process
+}
+
+test "a hill that's started again is fresh, and its first round goes as it did before"
+    with scenarios {
+  on_machine(() => {
+    process = launch_round_2()
+    press(process, "\try", "Which spring")
+    expect shows_all(process, ["[Mill Rising]", "Round 1 of 16"])
+      and shows_all(process, fresh_gauges)
+    press(process, "\r", "You carry 5 acid")
+    expect shows_all(process, ["Cave plan"]) and shows_all(process, fresh_gauges)
+    expect forecasts(process) == "52% 50% 55% 53% 58%"
+    play_first_round(process)
+    expect shows_all(process, round_2_gauges)
+    scenarios.wait(900ms)
+    process.signal(:kill)
+    expect shows_all(launch("Round 2 of"), round_2_gauges)
+  })
+}
+
+test "saying no changes neither the screen nor the save, and doesn't move on to the next hill"
+    with scenarios {
+  (file, no) = (each(old_after_round_1, old_finished), each("n", "\x1b"))
+  on_machine(() => {
+    write_file(first_file, file)
+    process = launch("Hill 1")
+    scenarios.wait(1s)
+    (before, saved) = (screen_text(process), read_file(first_file))
+    press(process, "r", question)
+    process.type_text("\r\t\x1b[Cp")
+    scenarios.wait(1s)
+    expect screen_text(process).contains(question)
+    for key in [no, "y"] {
+      process.type_text(key)
+      scenarios.wait(1s)
+      expect screen_text(process) == before
+    }
+
+    quit(process)
+    expect read_file(first_file) == saved and read_file(second_file) is none
+  })
+}
+
+test "the question waits while the window is too small" with scenarios {
+  on_machine(() => {
+    write_file(first_file, old_finished)
+    process = launch("Your cave is saved")
+    press(process, "r", question)
+    process.resize(60, 10)
+    press(process, "", "waiting for a window")
+    process.type_text(each("y", "n"))
+    scenarios.wait(1s)
+    process.resize(80, 24)
+    press(process, "", question)
+    press(process, "n", "Mill Rising runs.")
+  })
+}
+
+test "a hill can be started again for another spring, where the next choice then starts"
+    with scenarios {
+  on_machine(() => {
+    process = launch_round_2()
+    process.type_text("ry\x1b[D\r")
+    quit(process)
+    again = launch("You carry 5 acid")
+    expect shows_all(again, ["[Alder Well]", "Round 1 of"])
+    expect forecasts(again) == "33% 33% 30% 32% ×"
+    press(again, "ry", "Which spring")
+    expect shows_all(again, ["[Alder Well]"])
+  })
+}
+
+test "quitting before a spring is chosen leaves the hill as it was, plan and all" with scenarios {
+  (tab, plan) = each(("", "Cave plan"), ("\t", "Water plan"))
+  keys = each("r", "ry", "rya")
+  on_machine(() => {
+    process = launch_round_2()
+    process.type_text(tab + keys)
+    quit(process)
+    again = launch("Round 2 of")
+    expect shows_all(again, round_2_gauges) and shows_all(again, [plan, "[Mill Rising]"])
+  })
+}
+
+test "that goes for a game that had never been saved, and for a finished one" with scenarios {
+  on_machine(() => {
+    process = launch("Which spring")
+    process.type_text("a\rryd")
+    quit(process)
+    quit(launch("[Alder Well]"))
+
+    write_file(first_file, old_finished)
+    finished = launch("Mill Rising runs.")
+    press(finished, "ry", "Which spring")
+    scenarios.wait(1s)
+    quit(finished)
+    quit(launch("Mill Rising runs."))
+  })
+}
+
+test "r and y leave a race alone, paused or not" with scenarios {
+  on_machine(() => {
+    process = launch_round_2()
+    press(process, "\rd ry", "Acid ●●●●·")
+    expect not screen_text(process).contains(question)
+    press(process, "pry", "Paused")
+    press(process, "p", "Acid ●●●●·")
+    quit(process)
+    expect saved_game().rounds_played == 1 and saved_game().race?.player().acid == 4
+  })
+}
+
+test "starting one hill again leaves another's race as it was" with scenarios {
+  var racing = Game(2, :east)
+  racing.start_round(3)
+  on_machine(() => {
+    write_file("caves/hill-2.json", json.encode(racing))
+    process = launch_round_2("--hill 1")
+    process.type_text("ry\r")
+    quit(process)
+    expect read_file("caves/hill-2.json") == json.encode(racing)
+    carried_on = launch("Hill 2")
+    expect shows_all(carried_on, ["Acid ●●●●●"])
+    quit(carried_on)
+    expect shows_all(launch("Hill 1 · Round 1 of", "--hill 1"), ["[Mill Rising]", "You carry"])
+  })
+}
+
+test "after a win, a loss or a draw, the new game is the hill's, and the old cave is kept"
+    with scenarios {
+  (spring, bot) = each((Spring.middle, Bot.quick), (:west, :idle), (:middle, :idle))
+  ending = bots.about_to_end(spring, bot)
+  on_machine(() => {
+    write_file(first_file, json.encode(ending))
+    process = start_command("", has_terminal: true)
+
+    // These keys come before the cave would have been saved.
+    expect shows_soon(process, "Saving your cave")
+    press(process, "ry\r", "You carry 5 acid")
+    quit(process)
+    expect shows_all(launch("Round 1 of"), ["[{spring.title}]", "You carry 5 acid"])
+    expect saved_game().outcome() is not none
+    saved = read_file("caves/hill-1.txt") else panic("there's no picture")
+    expect is_picture_of(saved, saved_game().rock())
+  })
+}
+
+test "a hill can be started again and again, and every final cave is kept" with scenarios {
+  endings = [bots.about_to_win(), bots.about_to_end(:west, :idle), bots.about_to_win()]
+  on_machine(() => {
+    var kept = Map<Text, Text>()
+    for at, stem in ["hill-1", "hill-1-game-2", "hill-1-game-3"] {
+      // This skips to the end of the game that the last visit began.
+      expect (read_file("caves/{stem}.json") is none) == (at == 0)
+      write_file("caves/{stem}.json", json.encode(endings[at]))
+      process = launch("Your cave is saved")
+      for name in ["{stem}.json", "{stem}.txt"] {
+        kept[name] = read_file("caves/{name}") else panic("it's saved")
+      }
+
+      process.type_text("ry\rryd\r")
+      quit(process)
+    }
+
+    for name, contents in kept { expect read_file("caves/{name}") == contents }
+    expect shows_all(launch("You carry"), ["[Fern Keld]", "Round 1 of"])
+  })
+}
+
+test "a second after its spring is chosen, the new game survives a power cut" with scenarios {
+  file = each(old_after_round_1, old_finished)
+  on_machine(() => {
+    write_file(first_file, file)
+    process = launch("Hill 1")
+    process.type_text("rydd\r")
+    scenarios.wait(1s)
+    scenarios.power_loss()
+    expect shows_all(launch("You carry 5 acid"), ["[Fern Keld]", "Round 1 of"])
+  })
+}
+
+test "moving on to a hill that was started again opens its new game" with scenarios {
+  on_machine(() => {
+    write_file(first_file, old_finished)
+    write_file("caves/hill-2.json", json.encode(bots.played_out(2, :middle, :quick)))
+    process = launch("Hill 2")
+    process.type_text("rya\r")
+    quit(process)
+    first = launch("Hill 1", "--hill 1")
+    press(first, "n", "Hill 2 · Round 1 of")
+    expect shows_all(first, ["[Alder Well]", "You carry"])
   })
 }

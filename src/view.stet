@@ -16,6 +16,7 @@ const notice_time = 1s
 const min_columns = 80
 const min_rows = 24
 const keepsake_size = (100, 30)
+const answer_keys = "y yes   n no   q quit"
 
 // It has to fit in a window of 80 by 24.
 const instructions = """
@@ -37,7 +38,13 @@ pub fn show(edit app: App) {
       ui.text("The game is waiting for a window of at least {min_columns} by {min_rows}.")
     } else {
       draw(app)
-      if app.is_paused { pause_dialog(edit app) } else { play(edit app) }
+      if app.is_paused {
+        pause_dialog(edit app)
+      } else if app.restart is :asking {
+        restart_dialog(edit app)
+      } else {
+        play(edit app)
+      }
     }
   })
 
@@ -51,6 +58,7 @@ fn play(edit app: App) {
   if ui.is_pressed(:enter) { app.confirm() }
   if ui.is_pressed(:tab) { app.switch_plan() }
   if ui.is_pressed(:char('?')) or ui.is_pressed(:char('p')) { app.toggle_pause() }
+  if ui.is_pressed(:char('r')) { app.ask_to_restart() }
   if app.stage() is :racing {
     if ui.is_pressed(:char(' ')) { app.dissolve() }
     if ui.every("fall", tick) { app.tick() }
@@ -66,6 +74,21 @@ fn pause_dialog(edit app: App) {
       if ui.is_pressed(key) { app.toggle_pause() }
     }
 
+    if ui.is_pressed(:char('q')) { ui.quit() }
+  })
+}
+
+fn restart_dialog(edit app: App) {
+  ui.dialog("restart", "Start this hill again?", gap: 1, () => {
+    if app.stage() is :over(_) {
+      ui.label("Your finished cave will be kept.", align: :center)
+    } else {
+      ui.label("The new game will replace this one.", align: :center)
+    }
+
+    ui.label(answer_keys, align: :center)
+    if ui.is_pressed(:char('y')) { app.agree_to_restart() }
+    if ui.is_pressed(:char('n')) or ui.is_pressed(:escape) { app.cancel_restart() }
     if ui.is_pressed(:char('q')) { ui.quit() }
   })
 }
@@ -89,7 +112,7 @@ fn draw(app: App) {
       ui.label(problem, style: palette.alarm.style(), align: :center)
     } else {
       ui.label(
-        key_help(app.stage(), app.is_cave_saved),
+        if app.restart is :asking { answer_keys } else { key_help(app.stage(), app.is_cave_saved) },
         style: palette.faint.style(),
         align: :center,
       )

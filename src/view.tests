@@ -627,3 +627,46 @@ test "a round on the cave plan with no acid spent leaves these changes" {
   expect gauges(screen.text())
     == ["31% (+2) · 22 to dig", "38% (-4) · 26 to dig", "32% (+1) · 30 to dig"]
 }
+
+const question = "Start this hill again?"
+
+// Returns hill 1 between its first two rounds, or once it's over.
+fn at_rest(is_over: Bool) -> Screen {
+  if is_over {
+    return Screen { app: App.resume(bots.played_out(1, :middle, :quick)) }
+  }
+
+  var screen = at_sinkhole()
+  screen.descend("dsasdas")
+  screen
+}
+
+test "r asks, other keys do nothing meanwhile, and no leaves everything as it was" {
+  var screen = at_rest(each(false, true))
+  before = screen.press(each("", "a\t"))
+  app = screen.app
+  expect screen.press("y") == before and screen.app == app
+  asking = screen.press("r")
+  expect asking.contains(question)
+  for key in ["\r", "\t", "\x1b[C", "p", "?", " ", "a", "s", "r", "\x1b[6~"] {
+    expect screen.press(key) == asking
+  }
+
+  expect screen.press(each("n", "\x1b")) == before and screen.app == app
+  expect screen.press("y") == before and screen.app == app
+}
+
+test "r and y do nothing while choosing a spring, racing, paused or out of sight" {
+  (app, keys, size) = each(
+    (App(1), "", (80, 24)),
+    (at_rest(false).app, "\r", (80, 24)),
+    (at_rest(false).app, "\rp", (80, 24)),
+    (at_rest(false).app, "p", (80, 24)),
+    (at_rest(true).app, "p", (80, 24)),
+    (at_rest(false).app, "", (60, 10)),
+  )
+  var screen = Screen { app, session: ui.Session.new(size) }
+  before = screen.press(keys)
+  unasked = screen.app
+  for key in ["r", "y"] { expect screen.press(key) == before and screen.app == unasked }
+}
