@@ -24,8 +24,15 @@ Options is cli.Cli { hill as "--hill N", folder as "--folder DIR" }
 const time_to_stop = 5s
 const save_interval = 250ms
 
-// `saved` is the game that the slot's file holds.
-type State { app: App, slot: Slot, saved: Game?, was_started_again: Bool = false }
+type State {
+  app: App,
+  slot: Slot,
+  // This game as it was last saved.
+  saved: Game?,
+  was_started_again: Bool = false,
+  // The game before this one, if saving it failed. It's the hill's until a spring is chosen.
+  unsaved_old_game: Game? = none,
+}
 
 claim never uses Saves.save except [State.save]
 
@@ -42,7 +49,7 @@ fn open_hill(saves: Saves, hill: HillNumber) -> State {
 
 fn State.is_saved(self) -> Bool {
   match @app.stage() {
-    :choosing_spring => true
+    :choosing_spring => @unsaved_old_game is none
     :choosing_sinkhole | :racing => @saved == some(@app.game)
     :over(_) => @app.is_cave_saved
   }
@@ -61,6 +68,12 @@ fn State.save(edit self, saves: Saves) {
   }
 
   if @is_saved() { return }
+  if @app.stage() is :choosing_spring and @unsaved_old_game is some(old_game) {
+    saves.save(@slot, old_game)
+    @unsaved_old_game = none
+    return @app.set_save_problem(none)
+  }
+
   saves.save(@slot, @app.game)
   @saved = @app.game
 
@@ -93,17 +106,24 @@ fn next_hill(edit state: State, saves: Saves) {
   state = open_hill(saves, next) catch e { return state.app.set_save_problem("Can't move on: {e}") }
 }
 
-// The old game is saved first, since it's still the hill's until a spring is chosen. If it's
-// finished it keeps its slot, so that no final cave is overwritten.
+// The old game is saved first, since it's still the hill's until a spring is chosen. A finished one
+// stays on the screen until that works, and then keeps its slot, so that no final cave is lost.
 fn start_again(edit state: State, saves: Saves) {
   state.app.cancel_restart()
-  state.save(saves) catch e { return state.app.set_save_problem("Not saved: {e}") }
-  if state.app.stage() is :over(_) {
-    state.slot.number = state.slot.number.checked_add(1) else return
+  is_over = state.app.stage() is :over(_)
+  app = App(state.app.game.hill, state.app.game.spring)
+  var fresh = State { app, slot: state.slot, saved: none, was_started_again: true }
+  state.save(saves) catch e {
+    if is_over { return state.app.set_save_problem("Not saved: {e}") }
+    fresh.app.set_save_problem("Not saved: {e}")
+    fresh.unsaved_old_game = state.app.game
   }
 
-  app = App(state.app.game.hill, state.app.game.spring)
-  state = State { app, slot: state.slot, saved: none, was_started_again: true }
+  if is_over {
+    fresh.slot.number = state.slot.number.checked_add(1) else return
+  }
+
+  state = fresh
 }
 
 // Takes over the terminal, runs the view until it ends, and then puts the terminal back.

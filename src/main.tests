@@ -761,3 +761,69 @@ test "moving on to a hill that was started again opens its new game" with scenar
     expect shows_all(first, ["[Alder Well]", "You carry"])
   })
 }
+
+test "a finished game isn't started again until its cave is saved, and then only on a new yes"
+    with scenarios {
+  on_machine(() => {
+    write_file(first_file, json.encode(bots.about_to_win()))
+    set_disk_fault(:full)
+    process = launch("Not saved")
+    process.type_text("ry")
+    scenarios.wait(1s)
+    expect shows_all(process, ["Mill Rising runs!", "Not saved"])
+    set_disk_fault(:ok)
+    press(process, "", "Your cave is saved")
+    press(process, "ry", "Which spring")
+    expect saved_game().outcome() == :won and read_file("caves/hill-1.txt") is not none
+  })
+}
+
+test "on a full disk an unfinished game is started again, and the hill's game is saved later"
+    with scenarios {
+  (keys, shown) = each(
+    ("a", ["Round 2 of", "Water plan", "[Mill Rising]"]),
+    ("a\r", ["Round 1 of", "Cave plan", "[Alder Well]"]),
+    ("a\rryd", ["Round 1 of", "Cave plan", "[Alder Well]"]),
+  )
+  is_quitting = each(false, true)
+  on_machine(() => {
+    process = launch_round_2()
+    set_disk_fault(:full)
+    press(process, "\try", "Which spring")
+    press(process, keys, "Not saved")
+    scenarios.wait(1s)
+    set_disk_fault(:ok)
+    if is_quitting {
+      quit(process)
+    } else {
+      expect becomes_true(1s, () => not screen_text(process).contains("Not saved"))
+      process.signal(:kill)
+    }
+
+    expect shows_all(launch("You carry"), shown)
+  })
+}
+
+test "a failing disk and a power cut while starting again lose no final cave" with scenarios {
+  syncs = each(0..9)
+  ending = bots.about_to_win()
+  var won = copy ending
+  won.tick()
+  on_machine(() => {
+    write_file(first_file, json.encode(ending))
+    process = start_command("", has_terminal: true)
+    expect shows_soon(process, "Saving your cave")
+    set_disk_fault(:error_after(syncs), optional: true)
+    process.type_text("rya\r")
+    scenarios.wait(600ms)
+    is_new_game_saved = shows_all(process, ["[Alder Well]", "q quit"])
+    scenarios.power_loss()
+    set_disk_fault(:ok)
+    again = launch("Hill 1")
+    scenarios.wait(1s)
+    is_new_game = shows_all(again, ["[Alder Well]", "You carry 5 acid"])
+    expect is_new_game or (not is_new_game_saved and shows_all(again, ["Mill Rising runs!"]))
+    saved = read_file("caves/hill-1.txt") else panic("there's no picture")
+    expect saved_game() == won and is_picture_of(saved, won.rock())
+  })
+}
