@@ -26,6 +26,8 @@ const instructions = """
   Space  Spend one acid to widen the crack that you're in by one.
   Tab    Switch the white route. The cave plan needs the least digging, and
          the water plan gains the most water, and stays put as you follow it.
+  r      Start this hill again, between rounds or once the game is over.
+         It asks first, and a finished cave is kept.
 
   Numbers are widths, and 1+2 marks a crack 1 wide for 2 of your acid. In a race, the marks are spread again from the acid that you have left. Each sinkhole forecasts your spring's water after its marks, and the top left adds what would be left to dig. Forecasts leave out the rivals' digging. A sinkhole or turn marked × can't reach your spring. At a spring, (-4) is what the last round did to its percentage.
 
@@ -140,10 +142,10 @@ fn plan_summary(app: App) -> List<Text> {
 
 table key_help(stage: Stage, is_cave_saved: Bool) -> Str {
   :choosing_spring   | _     => "← → spring   Enter choose   ? how to play   q quit"
-  :choosing_sinkhole | _     => "← → sinkhole   Enter start the race   Tab plan   ? how to play   q quit"
+  :choosing_sinkhole | _     => "← → sinkhole  Enter start the race  Tab plan  r restart  ? how to play  q quit"
   :racing            | _     => "← ↓ → turn   Space dissolve   Tab plan   p pause   q quit"
-  :over(_)           | false => "Saving your cave…"
-  :over(_)           | true  => "Your cave is saved.   n next hill   q quit"
+  :over(_)           | false => "Saving your cave…   r restart"
+  :over(_)           | true  => "Your cave is saved.   n next hill   r restart   q quit"
 }
 
 fn status(app: App) -> List<Run> {

@@ -97,6 +97,7 @@ test "all of the help fits in 80 by 24" {
   help = lines.join(" ").words().list().join(" ")
   expect help.contains(instructions.words().list().join(" ") + " Enter carry on q quit")
   expect help.contains("Forecasts leave out the rivals' digging.")
+  expect help.contains("r Start this hill again")
 }
 
 fn game_in(rock: Rock, spring: Spring = :middle) -> Game {
@@ -669,4 +670,15 @@ test "r and y do nothing while choosing a spring, racing, paused or out of sight
   before = screen.press(keys)
   unasked = screen.app
   for key in ["r", "y"] { expect screen.press(key) == before and screen.app == unasked }
+}
+
+test "the line of keys fits in 80 columns, and offers r just where it works" {
+  var saved = at_rest(true)
+  saved.app.mark_cave_saved()
+  var screen = each(Screen {}, at_sinkhole(), at_rest(false), at_rest(true), saved)
+  keys = screen.text().lines()[23]
+  expect keys.trim() == key_help(screen.app.stage(), screen.app.is_cave_saved)
+  after = screen.press("r")
+  expect keys.contains("r restart") == after.contains(question)
+  expect not after.contains("r restart")
 }
