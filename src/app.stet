@@ -46,6 +46,17 @@ pub type App {
     if (old self).stage() is :over(_) { @game == (old self).game }
   }
 
+  claim @restart is :not_asked or not @is_choosing_spring
+
+  // There's no yes without the question, and neither of them changes the game.
+  claim every method {
+    if (old self).restart is :not_asked { @restart is not :agreed }
+  }
+
+  claim every method {
+    if @restart != (old self).restart { self == App { ..old self, restart: @restart } }
+  }
+
 pub type Stage = choosing_spring | choosing_sinkhole | racing | over(Outcome)
 
 // How far the question "Start this hill again?" has got.
@@ -189,6 +200,9 @@ pub fn App.tick(edit self) {
 }
 
 pub fn App.ask_to_restart(edit self) {
+  claim @restart
+    == if @is_choosing_spring or @game.race is not none { old @restart } else { :asking }
+
   if @stage() is :choosing_sinkhole | :over(_) { @restart = :asking }
 }
 

@@ -118,3 +118,13 @@ test "with the rivals out, following the water plan digs its marks and meets its
 
   expect forecast?.gauge == gauge.Gauge(app.game.rock(), app.game.flow(), spring)
 }
+
+test "a hill that starts on a spring is just as if that spring had been picked in a new folder" (
+  hill: HillNumber,
+  spring: Spring,
+) {
+  var picked = App(hill)
+  for _ in 0..2 { picked.turn(:left) }
+  for _ in 0..Int(spring) { picked.turn(:right) }
+  expect App(hill, spring) == picked
+}

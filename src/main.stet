@@ -35,6 +35,7 @@ type State {
 }
 
 claim never uses Saves.save except [State.save]
+claim never uses App.agree_to_restart except [view.show]
 
 // **No picture is ever replaced or removed.** Only `Saves.save` replaces anything.
 claim never uses files except [files.read, Saves.open, Saves.save, io.Folder.save_new]
@@ -109,6 +110,27 @@ fn next_hill(edit state: State, saves: Saves) {
 // The old game is saved first, since it's still the hill's until a spring is chosen. A finished one
 // stays on the screen until that works, and then keeps its slot, so that no final cave is lost.
 fn start_again(edit state: State, saves: Saves) {
+  // **Nothing is started again without a yes,** and each yes counts once.
+  proved require state.app.restart is :agreed
+  claim state.app.restart is :not_asked
+
+  // **The hill is as fresh as in a new folder.** Only a finished game can be left as it was.
+  spec old_game = old state.app.game
+  claim (state.app.game == Game(old_game.hill, old_game.spring)
+      and state.app.stage() is :choosing_spring)
+    or (state.app.game == old_game and old_game.outcome() is not none)
+
+  // **It saves only the old game, in its own slot, and stays on that hill.**
+  claim before Saves.save(_, slot, game) { slot == old state.slot and game == old state.app.game }
+  claim before Saves.save_picture(_, slot) { slot == old state.slot }
+  claim state.slot.hill == old state.slot.hill
+
+  // **A final cave is saved before it's left, and the new game never gets its files.**
+  claim if old state.app.stage() is :over(_) and state.app.stage() is :choosing_spring {
+    state.slot.number > old state.slot.number
+      and (old state.app.is_cave_saved or Saves.save_picture(slot: old state.slot) returned _)
+  }
+
   state.app.cancel_restart()
   is_over = state.app.stage() is :over(_)
   app = App(state.app.game.hill, state.app.game.spring)

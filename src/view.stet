@@ -35,6 +35,10 @@ const instructions = """
   """
 
 pub fn show(edit app: App) {
+  // **Only y says yes.**
+  claim before App.agree_to_restart(_) { last ui.is_pressed(:char('y')) returned true }
+  claim if app.restart is :agreed and old app.restart is not :agreed { App.agree_to_restart called }
+
   ui.with_size((columns, rows) => {
     if columns < min_columns or rows < min_rows {
       ui.text("The game is waiting for a window of at least {min_columns} by {min_rows}.")
