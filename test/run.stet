@@ -1,5 +1,5 @@
 // Plays a round of the built program, PROGRAM, on a terminal of its own, and then starts it again
-// to see that the round and the plan were saved.
+// to see that the round and the plan were saved. It then starts the hill again, and opens that.
 import exec
 import net
 import settings
@@ -57,5 +57,15 @@ fn main() {
     wait_for(terminal, edit screen, "[Alder Well]")
     wait_for(terminal, edit screen, "Water plan")
     wait_for(terminal, edit screen, "% (")
+    terminal.add("r".bytes)
+    wait_for(terminal, edit screen, "Start this hill again?")
+    terminal.add("ydd\r".bytes)
+    wait_for(terminal, edit screen, "You carry 5 acid")
+  })
+
+  with_game((terminal, edit screen) => {
+    wait_for(terminal, edit screen, "Round 1 of 16")
+    wait_for(terminal, edit screen, "[Fern Keld]")
+    wait_for(terminal, edit screen, "Cave plan")
   })
 }
