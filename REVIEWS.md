@@ -26,3 +26,36 @@ Each of these was seen, and each could be deliberate.
 - **Stopping it:** five signals in a race, at the question and on each side of choosing the new spring; Ctrl-Z; a closed terminal; and a kill a second after a round, with the terminal hung.
 - **Its files:** writes that fail and then work again while a hill is started again, two copies at once, a save cut short, links, and a folder that also holds a pipe and a name that isn't UTF-8.
 - **Whole games, in a test that isn't committed:** hills 1 to 90, with random turns, acid and Tab. Every sampled save read back the same, and every sampled frame showed all of its signs, widths and marks at 80 by 24.
+
+## 2027-01-09, at 42a1bbb
+A second look at the same code, where the review above didn't go. One more bug, which is also rare.
+
+### Bug: Ctrl-Z just after a round leaves it unsaved, so a much later kill loses it
+**Input.**
+1. Put src/golden/after-round-1.json in caves/ as hill-1.json, and start the program from a shell.
+2. Press Enter and play round 2. Press Ctrl-Z a tenth of a second after "Round 3 of 16" appears.
+3. Wait five seconds, `kill -9` the program, and start it again.
+
+**The right answer.** It opens at round 3. Rule 7 in NOTES.md says that a round that ended a second ago survives the program being killed, if the disk works.
+
+**What it did.** It opened at round 2, in three tries of three. The round was still unsaved with Ctrl-Z at 0.2 seconds, and was saved with Ctrl-Z at 0.4 seconds, or with none. Two other cases go the same way:
+- After a game's last round, the result and the final cave are lost. A game that had shown "Fern Keld runs" had no picture, and opened in the middle of round 15.
+- After r, y, ← and Enter, the hill opens at the old game, although NOTES.md says that the new one "is saved within a second of my choice".
+
+A plain `kill` or a closed terminal does save a suspended game.
+
+### For the owner to decide
+Each of these was seen, and each could be deliberate.
+- **Quitting doesn't notice that an unfinished game's file has gone.** Open after-round-1.json as above. Delete the file or its folder, or cut the file short, and press q. It exits with 0 and no message, and saves nothing, so the last good copy is lost. NOTES.md says that the game is saved on quitting. Should q save it again, or say that it can't?
+- **n moves on while the window is too small.** Open a finished hill 1 at 70 by 20, where it says that the game is waiting, and press n. A larger window then shows hill 2. Nothing is lost, but r does nothing there. Should n wait too?
+- **Capital letters are ignored.** With Caps Lock on, R doesn't ask and Y doesn't answer, and nothing says why.
+- **With NO_COLOR set, the white route and the blue water look like any other crack.** Only the numbers hint at the route, and README.md doesn't say that color is needed.
+
+### What else was tried
+- **Old saves:** five earlier releases were built, and made 120 saves, most in mid-race. Today's program opened them all, and the races that were played on all ended.
+- **Damaged saves:** all 12,393 changes of one digit in a mid-race save. All but 45 were refused, and those played to the end of the round. Also a byte-order mark, CRLF, the same game twice, deep nesting, and a pipe or a folder in a save's place.
+- **Starting it:** some 30 odd options and folders, including links, and with its input or output redirected or piped into itself.
+- **The terminal:** 16 and 256 colors, pasted keys, keypad keys, a terminal's replies, and Space or Tab held down at up to 420 by 110. Also `fg`, `bg`, three signals and leaving the shell after Ctrl-Z in a race.
+- **The screen, in a test that isn't committed:** whole games on hills 100 to 199, at up to 179 columns, both falling and waiting. No sampled frame had a label missing, or one over a spring's name.
+- **The water:** one more unit in any crack, in every round of 180 bots' games, never cost that crack water. So the exception in README.md didn't turn up in 208,375 tries.
+- **The advice:** a bot that just follows the plans, with no delay and two tries (water plan only, or cave plan first), won Mill Rising on all of hills 1 to 100, and each of the other springs on 93.
