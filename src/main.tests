@@ -2,8 +2,8 @@
 import json
 import extra/tui
 import server/scenarios {
-  DiskFault, HostProcess, becomes_true, read_file, run_command, set_disk_fault, start_command,
-  write_file,
+  DiskFault, HostProcess, becomes_true, read_file, remove_file, run_command, set_disk_fault,
+  start_command, write_file,
 }
 import ./bots { Bot }
 import ./flow
@@ -825,5 +825,71 @@ test "a failing disk and a power cut while starting again lose no final cave" wi
     expect is_new_game or (not is_new_game_saved and shows_all(again, ["Mill Rising runs!"]))
     saved = read_file("caves/hill-1.txt") else panic("there's no picture")
     expect saved_game() == won and is_picture_of(saved, won.rock())
+  })
+}
+
+const first_picture = "caves/hill-1.txt"
+
+fn launch_finished() -> HostProcess {
+  write_file(first_file, old_finished)
+  write_file(first_picture, old_picture)
+  launch("Your cave is saved")
+}
+
+fn expect_failed_exit(process: HostProcess) {
+  expect process.wait_for_exit(1s) == 1 and process.terminal_output().contains("can't save")
+}
+
+fn game_after(rounds: Int, spring: Spring) -> Game {
+  var game = Game(1, spring)
+  for _ in 0..rounds { bots.play_round(edit game, :aimless) }
+  game
+}
+
+test "starting again leaves a game 2 that was copied in, and saves once that's moved"
+    with scenarios {
+  (keys_before, keys_after) = each(("", "ry\r"), ("ry", "\r"))
+  is_quitting = each(true, false)
+  on_machine(() => {
+    process = launch_finished()
+    process.type_text(keys_before)
+    scenarios.wait(1s)
+    write_file(second_file, old_after_round_1)
+    process.type_text(keys_after)
+    scenarios.wait(1s)
+    expect read_file(second_file) == old_after_round_1.utf8()
+    expect shows_all(process, ["Round 1 of", "[Alder Well]", "Not saved"])
+    if is_quitting {
+      process.type_text("q")
+      expect_failed_exit(process)
+      expect read_file(second_file) == old_after_round_1.utf8()
+    } else {
+      remove_file(second_file)
+      scenarios.wait(1s)
+      expect not screen_text(process).contains("Not saved")
+      expect read_file(second_file) == json.encode(Game(1, :west))
+    }
+  })
+}
+
+test "a game that's copied in before the first spring is chosen isn't saved over" with scenarios {
+  on_machine(() => {
+    process = launch("Which spring")
+    write_file(first_file, old_after_round_1)
+    process.type_text("\x1b[D\rq")
+    expect_failed_exit(process)
+    expect read_file(first_file) == old_after_round_1.utf8()
+  })
+}
+
+test "a game that's copied over the one being played isn't saved over" with scenarios {
+  other = json.encode(game_after(each(0, 1), :east))
+  on_machine(() => {
+    write_file(first_file, old_after_round_1)
+    process = launch("Round 2 of")
+    write_file(first_file, other)
+    play_round(process, 2)
+    scenarios.wait(1s)
+    expect read_file(first_file) == other and screen_text(process).contains("Not saved")
   })
 }
