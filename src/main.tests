@@ -893,3 +893,82 @@ test "a game that's copied over the one being played isn't saved over" with scen
     expect read_file(first_file) == other and screen_text(process).contains("Not saved")
   })
 }
+
+type Event =
+  | enter
+  | left
+  | tab
+  | restart
+  | wait
+  | fill_disk
+  | mend_disk
+  | copy_in(Place, Stranger)
+  | remove(Place)
+
+type Events = List<Event> where it.size <= 5
+
+table Place | file: Str {
+  first     | "caves/hill-1.json"
+  second    | "caves/hill-1-game-2.json"
+}
+
+// Games that the player can't reach in a few keys. One is for the player's own spring.
+type Stranger = unfinished | same_spring | mid_race | finished
+
+const strangers: List<Text> = [
+  json.encode(game_after(1, :east)),
+  json.encode(game_after(3, :middle)),
+  json.encode(about_to_end_round(4)),
+  json.encode(bots.played_out(1, :east, :aimless)),
+]
+
+type Start = empty | between_rounds | ending_a_round | ending_the_game | finished
+
+const starts: List<Text?> = [
+  none,
+  json.encode(game_after(1, :middle)),
+  json.encode(about_to_end_round(2)),
+  json.encode(bots.about_to_win()),
+  json.encode(bots.played_out(1, :west, :idle)),
+]
+
+test "whatever is played, a game that this run never opened or wrote stays as it is" (
+  before: Events,
+  other: Stranger,
+  after: Events,
+) with scenarios {
+  start = each(Start.all)
+  ending: List<Event> = each([Event.enter], [:restart, :enter])
+  events = before + [:copy_in(each(Place.all), other)] + after + ending
+  on_machine(() => {
+    if starts[Int(start)] is some(game) { write_file(first_file, game) }
+    process = start_command("", has_terminal: true)
+    expect shows_soon(process, "Hill 1")
+    var copied = Map<Text, Text>()
+    for event in events {
+      match event {
+        :enter => process.type_text("\r")
+        :left => process.type_text("a")
+        :tab => process.type_text("\t")
+        :restart => process.type_text("ry")
+        :wait => scenarios.wait(400ms)
+        :fill_disk => set_disk_fault(:full, optional: true)
+        :mend_disk => set_disk_fault(:ok)
+        :copy_in(place, stranger) => {
+          write_file(place.file, strangers[Int(stranger)])
+          copied[place.file] = strangers[Int(stranger)]
+        }
+        :remove(place) => {
+          remove_file(place.file)
+          _ = copied.swap_remove(place.file)
+        }
+      }
+
+      scenarios.wait(20ms)
+    }
+
+    process.type_text("q")
+    expect process.wait_for_exit(1s) is some(0 | 1)
+    expect copied.all((file, game) => read_file(file) == game)
+  })
+}
