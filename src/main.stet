@@ -9,7 +9,7 @@ import extra/term_ui as ui
 import ./app { App }
 import ./game { Game }
 import ./geology { HillNumber }
-import ./saves { Saves, Slot }
+import ./saves { Ledger, Saves, Slot }
 import ./view
 
 // Race raindrops down the cracks in a hill, until your route becomes a cave.
@@ -27,6 +27,7 @@ const save_interval = 250ms
 type State {
   app: App,
   slot: Slot,
+  ledger: Ledger,
   // This game as it was last saved.
   saved: Game?,
   was_started_again: Bool = false,
@@ -42,10 +43,11 @@ claim never uses files except [files.read, Saves.open, Saves.save, io.Folder.sav
 
 fn open_hill(saves: Saves, hill: HillNumber) -> State {
   slot = saves.last_slot(hill)
-  saved = saves.load(slot)
+  var ledger = Ledger()
+  saved = saves.load(slot, edit ledger)
   var app = if saved is some(game) { App.resume(game) } else { App(hill) }
   if app.stage() is :over(_) and saves.has_picture(slot) { app.mark_cave_saved() }
-  State { app, slot, saved }
+  State { app, slot, ledger, saved }
 }
 
 fn State.is_saved(self) -> Bool {
@@ -70,12 +72,12 @@ fn State.save(edit self, saves: Saves) {
 
   if @is_saved() { return }
   if @app.stage() is :choosing_spring and @unsaved_old_game is some(old_game) {
-    saves.save(@slot, old_game)
+    saves.save(@slot, old_game, edit @ledger)
     @unsaved_old_game = none
     return @app.set_save_problem(none)
   }
 
-  saves.save(@slot, @app.game)
+  saves.save(@slot, @app.game, edit @ledger)
   @saved = @app.game
 
   // The picture comes second, since a finished game can draw it again after a crash.
@@ -134,7 +136,14 @@ fn start_again(edit state: State, saves: Saves) {
   state.app.cancel_restart()
   is_over = state.app.stage() is :over(_)
   app = App(state.app.game.hill, state.app.game.spring)
-  var fresh = State { app, slot: state.slot, saved: none, was_started_again: true }
+  var fresh = State {
+    app,
+    slot: state.slot,
+    ledger: Ledger(),
+    saved: none,
+    was_started_again: true,
+  }
+
   state.save(saves) catch e {
     if is_over { return state.app.set_save_problem("Not saved: {e}") }
     fresh.app.set_save_problem("Not saved: {e}")
@@ -145,6 +154,7 @@ fn start_again(edit state: State, saves: Saves) {
     fresh.slot.number = state.slot.number.checked_add(1) else return
   }
 
+  fresh.ledger = state.ledger
   state = fresh
 }
 

@@ -972,3 +972,48 @@ test "whatever is played, a game that this run never opened or wrote stays as it
     expect copied.all((file, game) => read_file(file) == game)
   })
 }
+
+test "a write that was reported as failed is still this run's to replace" with scenarios {
+  syncs = each(0..3)
+  on_machine(() => {
+    write_file(first_file, old_after_round_1)
+    process = launch("Round 2 of")
+    set_disk_fault(:error_after(syncs), optional: true)
+    process.type_text("\trya\r")
+    scenarios.wait(1s)
+    set_disk_fault(:ok)
+    process.type_text("\t")
+    quit(process)
+    scenarios.power_loss()
+    expect shows_all(launch("Round 1 of"), ["[Alder Well]", "Water plan"])
+  })
+}
+
+test "a round that this run opened is replaced if it's put back" with scenarios {
+  on_machine(() => {
+    write_file(first_file, old_after_round_1)
+    process = launch("Round 2 of")
+    play_round(process, 2)
+    scenarios.wait(1s)
+    write_file(first_file, old_after_round_1)
+    process.type_text("\t")
+    quit(process)
+    expect saved_game().rounds_played == 2
+  })
+}
+
+test "a signal at any point in a slow save leaves the round saved" with scenarios {
+  delay = each(0..10) * 100ms
+  on_machine(() => {
+    write_file(first_file, json.encode(about_to_end_round(1)))
+    process = start_command("", has_terminal: true)
+    expect shows_soon(process, "Hill 1")
+    set_disk_fault(:slow(200ms))
+    scenarios.wait(60ms)
+    process.type_text("\t")
+    scenarios.wait(delay)
+    process.signal(:term)
+    expect process.wait_for_exit(2s) == 143 and not process.terminal_output().contains("can't save")
+    expect saved_game().rounds_played == 1
+  })
+}

@@ -16,6 +16,20 @@ pub data Slot { hill: HillNumber, number: GameNumber = 1 }
 // that saves go to the folder that's locked even if that's moved.
 pub type Saves { folder: io.Folder, _lock: io.Lock }
 
+// The games that this run has opened in each slot, or tried to write there, since a write that
+// fails may still have landed. A save may replace only these.
+pub type Ledger { games: List<Frozen<(Slot, Game)>> }
+
+pub fn Ledger.new() -> Ledger { Ledger { games: [] } }
+
+fn Ledger.has(self, slot: Slot, game: Game) -> Bool {
+  @games.any(entry => entry.0 == slot and entry.1 == game)
+}
+
+fn Ledger.add(edit self, slot: Slot, game: Game) {
+  if not @has(slot, game) { @games.push(Frozen.of((slot, game))) }
+}
+
 pub fn Saves.open(path: Path) -> Saves {
   folder = io.Folder.open_or_create(path)
   lock = folder.lock(0s) catch io.Error { reason: :busy, .. } {
@@ -64,15 +78,19 @@ fn slot_of(name: Str, extension: Str) -> Slot? {
 
 // Returns none if the slot hasn't been played. A damaged file is a failure, since a new game would
 // be saved over it, and so is a picture whose finished game has gone.
-pub fn Saves.load(self, slot: Slot) -> Game? {
+pub fn Saves.load(self, slot: Slot, edit ledger: Ledger) -> Game? {
   found = @read_game(slot)
+  @refuse_stray_picture(slot, found)
+  if found is some(game) { ledger.add(slot, game) }
+  found
+}
+
+fn Saves.refuse_stray_picture(self, slot: Slot, found: Game?) {
   if found?.outcome() is none and @has_picture(slot) {
     fail error.other(
       "{unquoted_line(picture_file(slot))} has no finished game. Move it to play that hill"
     )
   }
-
-  found
 }
 
 fn Saves.read_game(self, slot: Slot) -> Game? {
@@ -90,15 +108,17 @@ fn Saves.read_game(self, slot: Slot) -> Game? {
 
 pub fn Saves.has_picture(self, slot: Slot) -> Bool { @folder.exists(picture_file(slot)) }
 
-pub fn Saves.save(self, slot: Slot, game: Game) {
+pub fn Saves.save(self, slot: Slot, game: Game, edit ledger: Ledger) {
   require slot.hill == game.hill
 
-  // **It never replaces a finished game with another,** or a file that it couldn't read.
+  // **It replaces only an unfinished game from the ledger,** and no file that it couldn't read.
   claim never uses files except [files.read, io.Folder.save]
   claim before io.Folder.save(_, name) {
     name == game_file(slot)
-      and last Saves.load(slot: slot) returned found
-      and (if found is some(there) { there.outcome() is none or there == game })
+      and last Saves.read_game(slot: slot) returned found
+      and (if found is some(there) {
+        there == game or (there.outcome() is none and (old ledger).has(slot, there))
+      })
   }
 
   // The hill would open at the later one, and this save would never be seen.
@@ -107,10 +127,15 @@ pub fn Saves.save(self, slot: Slot, game: Game) {
     fail error.other("{unquoted_line(latest.stem())} is a later game of this hill")
   }
 
-  if @load(slot) is some(there) and there.outcome() is not none and there != game {
-    fail error.other("{unquoted_line(game_file(slot))} now holds another game, which is finished")
+  found = @read_game(slot)
+  if found is some(there) and there != game {
+    if there.outcome() is not none or not ledger.has(slot, there) {
+      fail error.other("{unquoted_line(game_file(slot))} now holds another game")
+    }
   }
 
+  @refuse_stray_picture(slot, found)
+  ledger.add(slot, game)
   @folder.save(game_file(slot), json.encode(game))
 }
 

@@ -46,7 +46,8 @@ fn file_of(game: Game) -> GameFile { json.decode<GameFile>(json.encode(game)) }
 fn opened(file: GameFile) -> Game? {
   saves = Saves.open("caves")
   io.save("caves/hill-{file.hill}.json", json.encode(file))
-  saves.load(Slot { hill: file.hill }) catch e {
+  var ledger = Ledger()
+  saves.load(Slot { hill: file.hill }, edit ledger) catch e {
     expect "{e}".contains("is damaged")
     none
   }
