@@ -1017,3 +1017,18 @@ test "a signal at any point in a slow save leaves the round saved" with scenario
     expect saved_game().rounds_played == 1
   })
 }
+
+test "a game that's copied in while a slow disk is writing mine isn't saved over" with scenarios {
+  has_save = each(true, false)
+  other = strangers[Int(Stranger.unfinished)]
+  on_machine(() => {
+    if has_save { write_file(first_file, old_after_round_1) }
+    process = launch("Hill 1")
+    set_disk_fault(:slow(200ms))
+    process.type_text("\rq")
+    scenarios.wait(100ms)
+    write_file(first_file, other)
+    expect_failed_exit(process)
+    expect read_file(first_file) == other
+  })
+}
