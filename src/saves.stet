@@ -1,5 +1,6 @@
 // The folder of saved games, which has a file for each game and a picture of each final cave.
 import error
+import file_changes { PendingFile, SaveOptions }
 import io
 import json
 import system { unquoted_line }
@@ -112,13 +113,11 @@ pub fn Saves.save(self, slot: Slot, game: Game, edit ledger: Ledger) {
   require slot.hill == game.hill
 
   // **It replaces only an unfinished game from the ledger,** and no file that it couldn't read.
-  claim never uses files except [files.read, io.Folder.save]
-  claim before io.Folder.save(_, name) {
-    name == game_file(slot)
-      and last Saves.read_game(slot: slot) returned found
-      and (if found is some(there) {
-        there == game or (there.outcome() is none and (old ledger).has(slot, there))
-      })
+  claim never uses files except [files.read, Saves.write_game]
+  claim before Saves.write_game(_, place, written, own) {
+    place == slot and written == game and every there: Game {
+      if own.has(slot, there) { there == game or (old ledger).has(slot, there) }
+    }
   }
 
   // The hill would open at the later one, and this save would never be seen.
@@ -127,6 +126,37 @@ pub fn Saves.save(self, slot: Slot, game: Game, edit ledger: Ledger) {
     fail error.other("{unquoted_line(latest.stem())} is a later game of this hill")
   }
 
+  @refuse_stray_picture(slot, @read_own_game(slot, game, ledger))
+  ledger.add(slot, game)
+  @write_game(slot, game, ledger)
+}
+
+// This is `io.Folder.save`, with a last look for a game that arrived while the disk was busy.
+fn Saves.write_game(self, slot: Slot, game: Game, ledger: Ledger) {
+  claim before file_changes.with_uncommitted_file_in(_, name) { name == game_file(slot) }
+  claim before PendingFile.commit(_) { PendingFile.commit_unsynced returned _ }
+  claim before PendingFile.commit_unsynced(_) {
+    last Saves.read_game(slot: slot) returned found
+      and (if found is some(there) {
+        there == game or (there.outcome() is none and ledger.has(slot, there))
+      })
+  }
+
+  name = game_file(slot)
+  file_changes.with_uncommitted_file_in(@folder, name, SaveOptions { mode: 0o666 }, draft => {
+    written = Disk.write_at(draft.file, 0, json.encode(game))
+    if written is :failed(reason) { fail @folder.error(name, reason) }
+    if Disk.sync(draft.file, true) is :failed(reason) { fail @folder.error(name, reason) }
+    _ = @read_own_game(slot, game, ledger)
+
+    // The first renames it at once, and the second makes that durable.
+    draft.commit_unsynced()
+    draft.commit()
+  })
+}
+
+// Returns what's in the slot, and fails unless `game` may replace it.
+fn Saves.read_own_game(self, slot: Slot, game: Game, ledger: Ledger) -> Game? {
   found = @read_game(slot)
   if found is some(there) and there != game {
     if there.outcome() is not none or not ledger.has(slot, there) {
@@ -134,9 +164,7 @@ pub fn Saves.save(self, slot: Slot, game: Game, edit ledger: Ledger) {
     }
   }
 
-  @refuse_stray_picture(slot, found)
-  ledger.add(slot, game)
-  @folder.save(game_file(slot), json.encode(game))
+  found
 }
 
 // A picture that's there already is kept. It may be from a try that was reported as failed.
