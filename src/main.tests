@@ -1032,3 +1032,65 @@ test "a game that's copied in while a slow disk is writing mine isn't saved over
     expect read_file(first_file) == other
   })
 }
+
+table Exit | code: Int {
+  q        | 0
+  ctrl_c   | 130
+  term     | 143
+  hangup   | 129
+}
+
+fn exit_by(process: HostProcess, exit: Exit) {
+  match exit {
+    :q => process.type_text("q")
+    :ctrl_c => process.type_text("\x03")
+    :term => process.signal(:term)
+    :hangup => process.signal(:hup)
+  }
+}
+
+fn has_finished_cave() -> Bool {
+  read_file(first_file) is not none
+    and saved_game() == json.decode_saved<Game>(old_finished)
+    and read_file(first_picture) == old_picture.utf8()
+}
+
+test "a finished game that was deleted is put back on leaving it" with scenarios {
+  keys = each("q", "n", "ry", "")
+  on_machine(() => {
+    process = launch_finished()
+    for file in [first_file, first_picture] { remove_file(file) }
+    if keys.is_empty() { process.signal(:term) } else { process.type_text(keys) }
+    scenarios.wait(1s)
+    expect has_finished_cave()
+    if keys == "q" { expect process.exit_code() == 0 }
+  })
+}
+
+test "if only the save or only the picture was deleted, the other is untouched" with scenarios {
+  (gone, kept) = each((first_file, first_picture), (first_picture, first_file))
+  on_machine(() => {
+    process = launch_finished()
+    before = read_file(kept)
+    remove_file(gone)
+    quit(process)
+    expect has_finished_cave() and read_file(kept) == before
+    quit(launch("Mill Rising runs."))
+  })
+}
+
+test "a finished game that can't be put back isn't left, or called saved" with scenarios {
+  (keys, next) = each(("ry", "Which spring"), ("n", "Hill 2"))
+  on_machine(() => {
+    process = launch_finished()
+    for file in [first_file, first_picture] { remove_file(file) }
+    set_disk_fault(:full)
+    press(process, keys, "Not saved")
+    expect shows_all(process, ["Mill Rising runs."])
+    expect not screen_text(process).contains("Your cave is saved")
+    set_disk_fault(:ok)
+    scenarios.wait(1s)
+    expect has_finished_cave() and shows_all(process, ["Mill Rising runs.", "Your cave is saved"])
+    press(process, keys, next)
+  })
+}
