@@ -1094,3 +1094,30 @@ test "a finished game that can't be put back isn't left, or called saved" with s
     press(process, keys, next)
   })
 }
+
+fn remove_folder() {
+  scenarios.main_host().run_function(() => io.remove_tree("caves"))
+}
+
+test "quitting puts a missing save back, even if nothing was played" with scenarios {
+  on_machine(() => {
+    write_file(first_file, old_after_round_1)
+    process = launch("Round 2 of")
+    remove_file(first_file)
+    quit(process)
+    expect shows_all(launch("Round 2 of"), ["31% ·", "38% ·", "32% ·"])
+  })
+}
+
+test "quitting says that it can't save if the save was cut short, or the folder has gone"
+    with scenarios {
+  left = each(old_after_round_1[..100].utf8(), none)
+  on_machine(() => {
+    write_file(first_file, old_after_round_1)
+    process = launch("Round 2 of")
+    if left is some(part) { write_file(first_file, part) } else { remove_folder() }
+    process.type_text("q")
+    expect_failed_exit(process)
+    expect read_file(first_file) == left
+  })
+}
