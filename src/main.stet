@@ -59,6 +59,12 @@ fn State.is_saved(self) -> Bool {
 }
 
 fn State.save(edit self, saves: Saves) {
+  // **It never takes the disk on trust,** whatever has been saved before.
+  claim if succeeds and old @app.stage() is not :choosing_spring {
+    Saves.save(slot: old @slot, game: old @app.game) returned _
+      and (old @app.game.outcome() is none or Saves.save_picture(slot: old @slot) returned _)
+  }
+
   // However it ended, a cave isn't called saved until its game and a picture have been.
   claim before App.mark_cave_saved(app) {
     any Saves.save(_, slot, game) returned _ {
@@ -104,6 +110,8 @@ fn autosave(edit state: State, saves: Saves) {
 // The finished game stays on the screen until it's saved. A hill that has been played before is
 // opened as it was left.
 fn next_hill(edit state: State, saves: Saves) {
+  claim before open_hill(_, _) { State.save returned _ }
+
   state.save(saves) catch e { return state.app.set_save_problem("Not saved: {e}") }
   next = state.app.game.hill.checked_add(1) else return
   state = open_hill(saves, next) catch e { return state.app.set_save_problem("Can't move on: {e}") }
@@ -130,7 +138,7 @@ fn start_again(edit state: State, saves: Saves) {
   // **A final cave is saved before it's left, and the new game never gets its files.**
   claim if old state.app.stage() is :over(_) and state.app.stage() is :choosing_spring {
     state.slot.number > old state.slot.number
-      and (old state.app.is_cave_saved or Saves.save_picture(slot: old state.slot) returned _)
+      and Saves.save_picture(slot: old state.slot) returned _
   }
 
   state.app.cancel_restart()

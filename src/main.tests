@@ -1121,3 +1121,44 @@ test "quitting says that it can't save if the save was cut short, or the folder 
     expect read_file(first_file) == left
   })
 }
+
+type Mishap = nothing | save_gone | picture_gone | both_gone | cut_short | replaced | folder_gone
+
+fn suffer(mishap: Mishap) {
+  if mishap is :save_gone | :both_gone { remove_file(first_file) }
+  if mishap is :picture_gone | :both_gone { remove_file(first_picture) }
+  if mishap is :cut_short { write_file(first_file, old_finished[..100]) }
+  if mishap is :replaced { write_file(first_file, strangers[Int(Stranger.unfinished)]) }
+  if mishap is :folder_gone { remove_folder() }
+}
+
+test "however the program ends, the hill's game is on the disk or it says that it can't save"
+    with scenarios {
+  (is_finished, mishap, is_full) = (each(false, true), each(Mishap.all), each(false, true))
+
+  // After r and y, it's still the hill's game until a spring is chosen.
+  (keys, exit) = each(("", each(Exit.all)), ("ry", Exit.q))
+  file = if is_finished { old_finished } else { old_after_round_1 }
+  is_intact = mishap is :nothing or (mishap is :picture_gone and not is_finished)
+  can_save = is_intact or (mishap is :save_gone | :picture_gone | :both_gone and not is_full)
+  on_machine(() => {
+    write_file(first_file, file)
+    if is_finished { write_file(first_picture, old_picture) }
+    process = launch("Hill 1")
+    process.type_text(keys)
+    scenarios.wait(100ms)
+    suffer(mishap)
+    left = read_file(first_file)
+    if is_full { set_disk_fault(:full, optional: true) }
+    exit_by(process, exit)
+    if can_save {
+      expect process.wait_for_exit(1s) == exit.code
+      expect read_file(first_file) is not none and saved_game() == json.decode_saved<Game>(file)
+      expect not is_finished or has_finished_cave()
+    } else {
+      expect_failed_exit(process)
+    }
+
+    if left is not none { expect read_file(first_file) == left }
+  })
+}
