@@ -20,6 +20,7 @@ None.
 14. A hill that I start again plays exactly as it would in a new folder.
 15. Starting one hill again never changes another hill.
 16. A save never replaces a game that I wasn't playing.
+17. I never leave a game unsaved without being told.
 
 ## Other rules
 - Fresh cracks are 1 to 3 wide. One that's 9 wide is no longer a tight place, and takes no acid.
@@ -48,7 +49,9 @@ None.
 - A finished game isn't started again until its cave is saved (rule 6), so if that save fails, yes only shows why. An unfinished one is started again even if saving fails, and its save is tried again until I've chosen a spring.
 - If a hill's latest game is deleted or put back to an earlier round, and its picture is still there, the hill won't open until the picture is moved. If another game, finished or not, a later game, a picture or a damaged file turns up in the way of the game that I'm playing, saving fails until that's moved.
 - A save may replace only what this run opened or wrote in that file, including a write that was reported as failed. So an earlier round from this run that's put back is replaced, and one from before this run isn't. A copy of the very game that's being saved counts as mine.
-- A finished game whose picture has gone gets a new one when it's opened.
+- A finished game whose picture has gone gets a new one when it's opened. Whenever I leave a finished game, a signal included, its save and its picture are put back if they've gone, even beside a later game. If that fails, n and y show "Not saved" and stay on that game until I press them again.
+- Quitting puts a missing save back, even if I've played nothing. That includes the old game, if I've started again and haven't chosen a spring. A game that's already saved just as I leave it needs no writing, even on a full disk.
+- If the last save fails, as when a damaged save or another game is in the way or the folder has gone, the program says that it can't save. It exits with 1, unless a signal stopped it, when it still ends by that signal.
 - A save that fails is shown and tried again. Only one copy of the program can use a folder at a time. If the folder is moved during play, the saves follow it, and if it's deleted they fail. The folder can be a link, but the files in it can't.
 - A damaged file is refused and left alone. So is one that breaks the rules: its cracks have to be its hill's own, no narrower than they were, and no wider than the acid allows.
 - The race stands still while the window is too small.

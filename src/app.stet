@@ -214,6 +214,10 @@ pub fn App.cancel_restart(edit self) { @restart = :not_asked }
 
 pub fn App.set_save_problem(edit self, take problem: Text?) { @save_problem = problem }
 
+pub fn App.mark_not_saved(edit self, reason: Str) {
+  (@save_problem, @is_cave_saved) = ("Not saved: {reason}", false)
+}
+
 pub fn App.mark_cave_saved(edit self) { @is_cave_saved = true }
 
 pub fn App.dismiss_notice(edit self) { @notice.clear() }

@@ -28,14 +28,15 @@ type State {
   app: App,
   slot: Slot,
   ledger: Ledger,
-  // This game as it was last saved.
-  saved: Game?,
-  was_started_again: Bool = false,
-  // The game before this one, if saving it failed. It's the hill's until a spring is chosen.
-  unsaved_old_game: Game? = none,
+  // How many rounds this game had when it was last opened or saved.
+  saved_rounds: Int,
+  // After starting again, the game before this one, until this one has been saved. It's the hill's
+  // until a spring is chosen.
+  old_game: (Slot, Game)? = none,
 }
 
 claim never uses Saves.save except [State.save]
+claim never uses Saves.load except [open_hill]
 claim never uses App.agree_to_restart except [view.show]
 
 // **No picture is ever replaced or removed.** Only `Saves.save` replaces anything.
@@ -44,20 +45,12 @@ claim never uses files except [files.read, Saves.open, Saves.save, io.Folder.sav
 fn open_hill(saves: Saves, hill: HillNumber) -> State {
   slot = saves.last_slot(hill)
   var ledger = Ledger()
-  saved = saves.load(slot, edit ledger)
-  var app = if saved is some(game) { App.resume(game) } else { App(hill) }
+  var app = if saves.load(slot, edit ledger) is some(game) { App.resume(game) } else { App(hill) }
   if app.stage() is :over(_) and saves.has_picture(slot) { app.mark_cave_saved() }
-  State { app, slot, ledger, saved }
+  State { app, slot, ledger, saved_rounds: app.game.rounds_played }
 }
 
-fn State.is_saved(self) -> Bool {
-  match @app.stage() {
-    :choosing_spring => @unsaved_old_game is none
-    :choosing_sinkhole | :racing => @saved == some(@app.game)
-    :over(_) => @app.is_cave_saved
-  }
-}
-
+// Makes sure that the hill's game is on the disk.
 fn State.save(edit self, saves: Saves) {
   // **It never takes the disk on trust,** whatever has been saved before.
   claim if succeeds and old @app.stage() is not :choosing_spring {
@@ -76,34 +69,40 @@ fn State.save(edit self, saves: Saves) {
     any Saves.save(_, place, game) returned _ { place == slot and game.outcome() is not none }
   }
 
-  if @is_saved() { return }
-  if @app.stage() is :choosing_spring and @unsaved_old_game is some(old_game) {
-    saves.save(@slot, old_game, edit @ledger)
-    @unsaved_old_game = none
-    return @app.set_save_problem(none)
-  }
-
-  saves.save(@slot, @app.game, edit @ledger)
-  @saved = @app.game
-
-  // The picture comes second, since a finished game can draw it again after a crash.
-  if @app.stage() is :over(outcome) {
-    saves.save_picture(@slot, view.keepsake(@app, outcome))
-    @app.mark_cave_saved()
+  if @app.stage() is :choosing_spring {
+    if @old_game is some((slot, game)) { save_with_picture(saves, slot, game, edit @ledger) }
+  } else {
+    save_with_picture(saves, @slot, @app.game, edit @ledger)
+    (@saved_rounds, @old_game) = (@app.game.rounds_played, none)
+    if @app.stage() is :over(_) { @app.mark_cave_saved() }
   }
 
   @app.set_save_problem(none)
 }
 
+fn save_with_picture(saves: Saves, slot: Slot, game: Game, edit ledger: Ledger) {
+  saves.save(slot, game, edit ledger)
+
+  // The picture comes second, since a finished game can draw it again after a crash.
+  if game.outcome() is some(outcome) {
+    saves.save_picture(slot, view.keepsake(App.resume(game), outcome), edit ledger)
+  }
+}
+
+// Returns whether the screen has something to show that has to be saved without being asked.
+fn State.has_news(self) -> Bool {
+  match @app.stage() {
+    :choosing_spring => false
+    :choosing_sinkhole | :racing => @app.game.rounds_played > @saved_rounds or @old_game is not none
+    :over(_) => not @app.is_cave_saved
+  }
+}
+
 // Play goes on after a failure, and the save is tried again.
 fn autosave(edit state: State, saves: Saves) {
-  has_new_round = state.app.game.rounds_played > (state.saved?.rounds_played else 0)
-
-  // Until a game that was started again has been saved, its hill would open at the old one.
-  is_urgent = state.app.stage() is :over(_) or (state.was_started_again and state.saved is none)
-  is_due = has_new_round or (is_urgent and not state.is_saved())
+  is_due = state.has_news() or (state.app.save_problem is not none and not state.app.is_cave_saved)
   if is_due and ui.every("save", save_interval) {
-    state.save(saves) catch e { state.app.set_save_problem("Not saved: {e}") }
+    state.save(saves) catch e { state.app.mark_not_saved("{e}") }
   }
 }
 
@@ -112,7 +111,7 @@ fn autosave(edit state: State, saves: Saves) {
 fn next_hill(edit state: State, saves: Saves) {
   claim before open_hill(_, _) { State.save returned _ }
 
-  state.save(saves) catch e { return state.app.set_save_problem("Not saved: {e}") }
+  state.save(saves) catch e { return state.app.mark_not_saved("{e}") }
   next = state.app.game.hill.checked_add(1) else return
   state = open_hill(saves, next) catch e { return state.app.set_save_problem("Can't move on: {e}") }
 }
@@ -143,27 +142,16 @@ fn start_again(edit state: State, saves: Saves) {
 
   state.app.cancel_restart()
   is_over = state.app.stage() is :over(_)
-  app = App(state.app.game.hill, state.app.game.spring)
-  var fresh = State {
-    app,
-    slot: state.slot,
-    ledger: Ledger(),
-    saved: none,
-    was_started_again: true,
-  }
-
+  var app = App(state.app.game.hill, state.app.game.spring), slot = state.slot
   state.save(saves) catch e {
-    if is_over { return state.app.set_save_problem("Not saved: {e}") }
-    fresh.app.set_save_problem("Not saved: {e}")
-    fresh.unsaved_old_game = state.app.game
+    if is_over { return state.app.mark_not_saved("{e}") }
+    app.mark_not_saved("{e}")
   }
 
-  if is_over {
-    fresh.slot.number = state.slot.number.checked_add(1) else return
-  }
+  if is_over { slot.number = slot.number.checked_add(1) else return }
 
-  fresh.ledger = state.ledger
-  state = fresh
+  old_game = (state.slot, state.app.game)
+  state = State { app, slot, ledger: state.ledger, saved_rounds: 0, old_game }
 }
 
 // Takes over the terminal, runs the view until it ends, and then puts the terminal back.

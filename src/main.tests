@@ -836,8 +836,8 @@ fn launch_finished() -> HostProcess {
   launch("Your cave is saved")
 }
 
-fn expect_failed_exit(process: HostProcess) {
-  expect process.wait_for_exit(1s) == 1 and process.terminal_output().contains("can't save")
+fn expect_failed_exit(process: HostProcess, code: Int = 1) {
+  expect process.wait_for_exit(1s) == code and process.terminal_output().contains("can't save")
 }
 
 fn game_after(rounds: Int, spring: Spring) -> Game {
@@ -1156,9 +1156,71 @@ test "however the program ends, the hill's game is on the disk or it says that i
       expect read_file(first_file) is not none and saved_game() == json.decode_saved<Game>(file)
       expect not is_finished or has_finished_cave()
     } else {
-      expect_failed_exit(process)
+      expect_failed_exit(process, if exit is :term | :hangup { exit.code } else { 1 })
     }
 
     if left is not none { expect read_file(first_file) == left }
+  })
+}
+
+test "a cave is put back beside a later game, or over an earlier round of its own" with scenarios {
+  is_rolled_back = each(false, true)
+  ending = json.encode(bots.about_to_win())
+  on_machine(() => {
+    write_file(first_file, ending)
+    process = launch("Your cave is saved")
+    finished = read_file(first_file)
+    if is_rolled_back { write_file(first_file, ending) } else { remove_file(first_file) }
+    write_file(second_file, old_after_round_1)
+    quit(process)
+    expect read_file(first_file) == finished and read_file(second_file) == old_after_round_1.utf8()
+  })
+}
+
+test "a picture that turns up before a game's result is saved is still in its way" with scenarios {
+  on_machine(() => {
+    write_file(first_file, json.encode(bots.about_to_win()))
+    set_disk_fault(:full)
+    process = launch("Not saved")
+    write_file(first_picture, "my cave")
+    set_disk_fault(:ok)
+    press(process, "", "hill-1.txt has no finished game")
+    remove_file(first_picture)
+    press(process, "", "Your cave is saved")
+  })
+}
+
+test "a cave that I put back myself counts as saved, while the disk is still full" with scenarios {
+  gone = each(Mishap.save_gone, :picture_gone, :both_gone)
+  on_machine(() => {
+    process = launch_finished()
+    suffer(gone)
+    set_disk_fault(:full)
+    press(process, "n", "Not saved")
+    write_file(first_file, old_finished)
+    write_file(first_picture, old_picture)
+    press(process, "", "Your cave is saved")
+    quit(process)
+  })
+}
+
+test "a cave that's put back on a failing disk survives a power cut once it's called saved"
+    with scenarios {
+  (gone, syncs) = (each(Mishap.save_gone, :picture_gone, :both_gone), each(0..6))
+  on_machine(() => {
+    write_file(first_file, old_finished)
+    process = launch("Your cave is saved")
+    scenarios.main_host().run_function(() => {
+      if gone is not :picture_gone { io.remove(first_file) }
+      if gone is not :save_gone { io.remove(first_picture) }
+    })
+
+    set_disk_fault(:error_after(syncs), optional: true)
+    process.type_text("n")
+    scenarios.wait(600ms)
+    set_disk_fault(:ok)
+    expect becomes_true(1s, () => says_saved_or_moved_on(process))
+    scenarios.power_loss()
+    expect has_finished_cave()
   })
 }

@@ -17,9 +17,16 @@ pub data Slot { hill: HillNumber, number: GameNumber = 1 }
 // that saves go to the folder that's locked even if that's moved.
 pub type Saves { folder: io.Folder, _lock: io.Lock }
 
-// The games that this run has opened in each slot, or tried to write there, since a write that
-// fails may still have landed. A save may replace only these.
-pub type Ledger { games: List<Frozen<(Slot, Game)>> }
+// What this run has done in the folder.
+pub type Ledger {
+  // The games that it opened in each slot, or tried to write there, since a write that fails may
+  // still have landed. A save may replace only these.
+  games: List<Frozen<(Slot, Game)>>,
+  // Where it last opened or saved a finished game.
+  finished: Slot? = none,
+  // Whether a write landed and then failed. Its file reads back, but a power cut could lose it.
+  is_in_doubt: Bool = false,
+}
 
 pub fn Ledger.new() -> Ledger { Ledger { games: [] } }
 
@@ -83,6 +90,7 @@ pub fn Saves.load(self, slot: Slot, edit ledger: Ledger) -> Game? {
   found = @read_game(slot)
   @refuse_stray_picture(slot, found)
   if found is some(game) { ledger.add(slot, game) }
+  if found?.outcome() is not none { ledger.finished = slot }
   found
 }
 
@@ -109,6 +117,7 @@ fn Saves.read_game(self, slot: Slot) -> Game? {
 
 pub fn Saves.has_picture(self, slot: Slot) -> Bool { @folder.exists(picture_file(slot)) }
 
+// Writes nothing if the game is there already, so that works on a full disk.
 pub fn Saves.save(self, slot: Slot, game: Game, edit ledger: Ledger) {
   require slot.hill == game.hill
 
@@ -120,25 +129,36 @@ pub fn Saves.save(self, slot: Slot, game: Game, edit ledger: Ledger) {
     }
   }
 
-  // The hill would open at the later one, and this save would never be seen.
+  found = @read_own_game(slot, game, ledger)
+  needs_writing = found != some(game) or ledger.is_in_doubt
+
+  // A finished game that's only being put back has its own picture, and may have later games.
+  if needs_writing and ledger.finished != some(slot) {
+    @refuse_later_game(slot)
+    @refuse_stray_picture(slot, found)
+  }
+
+  ledger.add(slot, game)
+  if needs_writing { @write_game(slot, game, edit ledger) }
+  if game.outcome() is not none { ledger.finished = slot }
+}
+
+// The hill would open at the later one, and a save in this slot would never be seen.
+fn Saves.refuse_later_game(self, slot: Slot) {
   latest = @last_slot(slot.hill)
   if latest.number > slot.number {
     fail error.other("{unquoted_line(latest.stem())} is a later game of this hill")
   }
-
-  @refuse_stray_picture(slot, @read_own_game(slot, game, ledger))
-  ledger.add(slot, game)
-  @write_game(slot, game, ledger)
 }
 
 // This is `io.Folder.save`, with a last look for a game that arrived while the disk was busy.
-fn Saves.write_game(self, slot: Slot, game: Game, ledger: Ledger) {
+fn Saves.write_game(self, slot: Slot, game: Game, edit ledger: Ledger) {
   claim before file_changes.with_uncommitted_file_in(_, name) { name == game_file(slot) }
   claim before PendingFile.commit(_) { PendingFile.commit_unsynced returned _ }
   claim before PendingFile.commit_unsynced(_) {
     last Saves.read_game(slot: slot) returned found
       and (if found is some(there) {
-        there == game or (there.outcome() is none and ledger.has(slot, there))
+        there == game or (there.outcome() is none and (old ledger).has(slot, there))
       })
   }
 
@@ -150,8 +170,10 @@ fn Saves.write_game(self, slot: Slot, game: Game, ledger: Ledger) {
     _ = @read_own_game(slot, game, ledger)
 
     // The first renames it at once, and the second makes that durable.
+    ledger.is_in_doubt = true
     draft.commit_unsynced()
     draft.commit()
+    ledger.is_in_doubt = false
   })
 }
 
@@ -167,7 +189,13 @@ fn Saves.read_own_game(self, slot: Slot, game: Game, ledger: Ledger) -> Game? {
   found
 }
 
-// A picture that's there already is kept. It may be from a try that was reported as failed.
-pub fn Saves.save_picture(self, slot: Slot, picture: Str) {
-  @folder.save_new(picture_file(slot), picture) catch io.Error { reason: :exists, .. } {}
+// A picture that's there already is kept. If it's from a try that was reported as failed, writing
+// its game again has made the folder's names durable.
+pub fn Saves.save_picture(self, slot: Slot, picture: Str, edit ledger: Ledger) {
+  if @has_picture(slot) { return }
+  @folder.save_new(picture_file(slot), picture) catch e {
+    if e.reason is :exists { return }
+    if @has_picture(slot) catch _ { true } { ledger.is_in_doubt = true }
+    fail e
+  }
 }
