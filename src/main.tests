@@ -1224,3 +1224,54 @@ test "a cave that's put back on a failing disk survives a power cut once it's ca
     expect has_finished_cave()
   })
 }
+
+table Milestone | start: Start     | keys: Str | shown: Str {
+  round         | :ending_a_round  | ""        | "Round 3 of 16"
+  result        | :ending_the_game | ""        | "Mill Rising runs!"
+  new_game      | :between_rounds  | "rya\r"   | "Cave plan"
+  second_game   | :finished        | "ryd\r"   | "Cave plan"
+}
+
+// Returns within 10 ms of its being shown.
+fn reach(milestone: Milestone) -> HostProcess {
+  write_file(first_file, starts[Int(milestone.start)] else panic("it starts from a save"))
+  process = start_command("", has_terminal: true)
+  expect shows_soon(process, "Hill 1")
+  process.type_text(milestone.keys)
+  scenarios.wait(10ms)
+  expect shows_soon(process, milestone.shown)
+  process
+}
+
+// A simulated program can't stop itself, so this does that for it. test/run.stet has the real
+// thing.
+fn suspend(process: HostProcess) {
+  process.type_text("\x1a")
+  scenarios.wait(10ms)
+  process.signal(:stop)
+}
+
+// Kills the program two seconds from now, and starts it again.
+fn expect_kept(process: HostProcess, milestone: Milestone) {
+  scenarios.wait(2s)
+  process.signal(:kill)
+
+  // If these weren't saved, the next start would reach them again by itself.
+  if milestone is :round | :result { expect saved_game().race is none }
+  if milestone is :result { expect read_file(first_picture) is not none }
+  expect shows_all(launch("Hill 1"), match milestone {
+    :round => ["Round 3 of 16", "You carry"]
+    :result => ["Mill Rising runs!", "Your cave is saved"]
+    :new_game => ["Round 1 of 16", "[Alder Well]"]
+    :second_game => ["Round 1 of 16", "[Mill Rising]"]
+  })
+}
+
+test "Ctrl-Z at a round's end, a result or a restart's first round leaves it saved" with scenarios {
+  milestone = each(Milestone.all)
+  on_machine(() => {
+    process = reach(milestone)
+    suspend(process)
+    expect_kept(process, milestone)
+  })
+}

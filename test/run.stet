@@ -1,5 +1,6 @@
 // Plays a round of the built program, PROGRAM, on a terminal of its own, and then starts it again
 // to see that the round and the plan were saved. It then starts the hill again, and opens that.
+// Last, it does so once more, with Ctrl-Z and a kill in place of q.
 import exec
 import net
 import settings
@@ -18,7 +19,16 @@ fn read_more(terminal: net.Conn, edit screen: tui.Pane) {
 
 // Starts the program, lets `play` type into it, and quits.
 fn with_game<E>(play: fn(net.Conn, edit tui.Pane) fails E) {
-  program = settings.program("PROGRAM") else panic("PROGRAM isn't set")
+  play_until(settings.program("PROGRAM") else panic("PROGRAM isn't set"), "q", play)
+}
+
+// The shell kills the program once it's suspended, and fails if it has ended instead.
+fn with_suspended_game<E>(play: fn(net.Conn, edit tui.Pane) fails E) {
+  line = `set -m; "$PROGRAM"; [ $? -gt 128 ] && kill -KILL %1 && ! wait %1`
+  play_until(exec.any_shell("sh", line), "\x1a", play)
+}
+
+fn play_until<E>(command: exec.Command, last_key: Str, play: fn(net.Conn, edit tui.Pane) fails E) {
   options = exec.Start {
     input: :terminal,
     output: :terminal,
@@ -27,11 +37,11 @@ fn with_game<E>(play: fn(net.Conn, edit tui.Pane) fails E) {
     input_permit: exec.any_input(),
   }
 
-  :started(child) = exec.start(program, options) else panic("it didn't start")
+  :started(child) = exec.start(command, options) else panic("it didn't start")
   terminal = Exec.stream(child, :input) else panic("it has no terminal")
   var screen = tui.Pane.new(80, 24, 0)
   play(terminal, edit screen)
-  terminal.add("q".bytes)
+  terminal.add(last_key.bytes)
 
   // Read to the end, since it can't end while the terminal's buffer is full.
   while tasks.limit_waits(20s, () => terminal.next()) is not none {}
@@ -63,9 +73,14 @@ fn main() {
     wait_for(terminal, edit screen, "You carry 5 acid")
   })
 
-  with_game((terminal, edit screen) => {
+  with_suspended_game((terminal, edit screen) => {
     wait_for(terminal, edit screen, "Round 1 of 16")
     wait_for(terminal, edit screen, "[Fern Keld]")
     wait_for(terminal, edit screen, "Cave plan")
+    terminal.add("rya\r".bytes)
+    wait_for(terminal, edit screen, "[Mill Rising]")
+    wait_for(terminal, edit screen, "You carry 5 acid")
   })
+
+  with_game((terminal, edit screen) => wait_for(terminal, edit screen, "[Mill Rising]"))
 }
