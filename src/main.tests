@@ -1233,10 +1233,12 @@ table Milestone | start: Start     | keys: Str | shown: Str {
 }
 
 // Returns within 10 ms of its being shown.
-fn reach(milestone: Milestone) -> HostProcess {
+fn reach(milestone: Milestone, is_disk_full: Bool = false) -> HostProcess {
   write_file(first_file, starts[Int(milestone.start)] else panic("it starts from a save"))
   process = start_command("", has_terminal: true)
   expect shows_soon(process, "Hill 1")
+  if milestone is :second_game { expect shows_soon(process, "Your cave is saved") }
+  if is_disk_full { set_disk_fault(:full, optional: true) }
   process.type_text(milestone.keys)
   scenarios.wait(10ms)
   expect shows_soon(process, milestone.shown)
@@ -1272,6 +1274,28 @@ test "Ctrl-Z at a round's end, a result or a restart's first round leaves it sav
   on_machine(() => {
     process = reach(milestone)
     suspend(process)
+    expect_kept(process, milestone)
+  })
+}
+
+type Suspension = from_outside | in_the_help | in_a_small_window | disk_just_mended | save_just_gone
+
+test "however the program is suspended, what the screen has shown is saved" with scenarios {
+  (milestone, suspension) = (each(Milestone.all), each(Suspension.all))
+  on_machine(() => {
+    process = reach(milestone, is_disk_full: suspension is :disk_just_mended)
+    match suspension {
+      :from_outside => process.signal(:stop)
+      :in_the_help => process.type_text("p")
+      :in_a_small_window => process.resize(60, 10)
+      :disk_just_mended => set_disk_fault(:ok)
+      :save_just_gone => {
+        scenarios.wait(1s)
+        remove_file(if milestone is :second_game { second_file } else { first_file })
+      }
+    }
+
+    if suspension is not :from_outside { suspend(process) }
     expect_kept(process, milestone)
   })
 }
