@@ -21,6 +21,7 @@ None.
 15. Starting one hill again never changes another hill.
 16. A save never replaces a game that I wasn't playing.
 17. I never leave a game unsaved without being told.
+18. Once the screen shows a round's end, a game's result or a restarted hill's first round, suspending never leaves that unsaved, if the disk works.
 
 ## Other rules
 - Fresh cracks are 1 to 3 wide. One that's 9 wide is no longer a tight place, and takes no acid.
@@ -42,9 +43,9 @@ None.
 - I lose if a rival's spring runs first, and draw if the rains end with no spring running.
 - A hill's number always gives the same cracks. Each spring starts with at least 28% of the water, and can be reached from at least four sinkholes.
 - Percentages are rounded up, so 51% always means more than half, and they may add up to over 100.
-- The game is saved after each round, and on quitting or a signal, even in mid-race. A race needn't be saved while it runs, so a kill, or a signal while the terminal is hung, can lose that one race.
+- The game is saved after each round, before that's shown, and on quitting, Ctrl-Z or a signal, even in mid-race. A race needn't be saved while it runs, so a kill, or a signal while the terminal is hung, can lose that one race.
 - Between rounds, or once the game is over, r asks "Start this hill again?". It does nothing in a race, or while I'm paused or choosing a spring. y says yes, n or Esc says no, q saves and quits, and other keys do nothing. While the window is too small, r does nothing and the question waits.
-- After yes, I choose a spring on the fresh hill, starting on the one that I had. Until I've chosen, the old game is still the hill's. The new one is saved within a second of my choice, and from then on like any other.
+- After yes, I choose a spring on the fresh hill, starting on the one that I had. Until I've chosen, the old game is still the hill's. The new one is saved as soon as I choose, and from then on like any other.
 - Starting again replaces an unfinished game. A finished one keeps its file and its picture, whether won, lost or drawn, and the new game takes the hill's next number. A hill always opens at its highest number.
 - A finished game isn't started again until its cave is saved (rule 6), so if that save fails, yes only shows why. An unfinished one is started again even if saving fails, and its save is tried again until I've chosen a spring.
 - If a hill's latest game is deleted or put back to an earlier round, and its picture is still there, the hill won't open until the picture is moved. If another game, finished or not, a later game, a picture or a damaged file turns up in the way of the game that I'm playing, saving fails until that's moved.

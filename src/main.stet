@@ -22,7 +22,7 @@ Options is cli.Cli { hill as "--hill N", folder as "--folder DIR" }
 
 // How long the program has to finish after a signal such as SIGTERM.
 const time_to_stop = 5s
-const save_interval = 250ms
+const retry_interval = 250ms
 
 type State {
   app: App,
@@ -98,12 +98,22 @@ fn State.has_news(self) -> Bool {
   }
 }
 
-// Play goes on after a failure, and the save is tried again.
+// Play goes on after a failure, and `autosave` tries again.
+fn try_to_save(edit state: State, saves: Saves) {
+  state.save(saves) catch e { state.app.mark_not_saved("{e}") }
+}
+
+// This runs before the screen is drawn, since the program may be suspended as soon as it has been.
 fn autosave(edit state: State, saves: Saves) {
-  is_due = state.has_news() or (state.app.save_problem is not none and not state.app.is_cave_saved)
-  if is_due and ui.every("save", save_interval) {
-    state.save(saves) catch e { state.app.mark_not_saved("{e}") }
-  }
+  if state.has_news() and state.app.save_problem is none { try_to_save(edit state, saves) }
+  is_failing = state.app.save_problem is not none and not state.app.is_cave_saved
+  if is_failing and ui.every("save", retry_interval) { try_to_save(edit state, saves) }
+
+  // Nothing is tried again while it's suspended. The key is passed on, to do the suspending.
+  ui.intercept_keys(event => {
+    if event is :key(:char('z'), :ctrl) { try_to_save(edit state, saves) }
+    false
+  })
 }
 
 // The finished game stays on the screen until it's saved. A hill that has been played before is
@@ -159,9 +169,9 @@ fn run_on_screen(edit state: State, saves: Saves) -> ui.Ending {
   options = ui.Options { uses_mouse: false }
   (ending, received) = terminal.full_screen(time_to_stop, screen => with ScreenIo = screen.io() {
     ui.run(edit state, options, (edit draft, edit provider) => with ui.View = edit provider {
+      autosave(edit draft, saves)
       view.show(edit draft.app)
       if draft.app.restart is :agreed { start_again(edit draft, saves) }
-      autosave(edit draft, saves)
       if draft.app.stage() is :over(_)
           and draft.app.restart is :not_asked
           and ui.is_pressed(:char('n')) {

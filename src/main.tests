@@ -1,5 +1,6 @@
 // These tests run the real main on a simulated machine, where waiting takes no time.
 import json
+import sim
 import extra/tui
 import server/scenarios {
   DiskFault, HostProcess, becomes_true, read_file, remove_file, run_command, set_disk_fault,
@@ -239,10 +240,13 @@ test "a finished game whose picture has gone gets it back" with scenarios {
 test "whatever the disk does, the screen says that the cave is saved just when it is"
     with scenarios {
   game = each(bots.about_to_win(), bots.played_out(1, :west, :idle))
-  fault: DiskFault = each(:ok, :full, :slow(100ms), :error_after(each(0..4)))
+  fault: DiskFault = each(:ok, :full, :slow(100ms), :error_after(each(0..6)))
   key = each("", "n")
   on_machine(() => {
     write_file(first_file, json.encode(game))
+
+    // This keeps a finished game from getting its picture before the fault is set.
+    set_disk_fault(:full, optional: true)
     process = start_command("", has_terminal: true)
     expect shows_soon(process, "Hill 1")
     set_disk_fault(fault, optional: true)
@@ -702,10 +706,12 @@ test "after a win, a loss or a draw, the new game is the hill's, and the old cav
   ending = bots.about_to_end(spring, bot)
   on_machine(() => {
     write_file(first_file, json.encode(ending))
+    set_disk_fault(:full)
     process = start_command("", has_terminal: true)
 
     // These keys come before the cave would have been saved.
-    expect shows_soon(process, "Saving your cave")
+    expect shows_soon(process, "Not saved")
+    set_disk_fault(:ok)
     press(process, "ry\r", "You carry 5 acid")
     quit(process)
     expect shows_all(launch("Round 1 of"), ["[{spring.title}]", "You carry 5 acid"])
@@ -811,8 +817,9 @@ test "a failing disk and a power cut while starting again lose no final cave" wi
   won.tick()
   on_machine(() => {
     write_file(first_file, json.encode(ending))
+    set_disk_fault(:full)
     process = start_command("", has_terminal: true)
-    expect shows_soon(process, "Saving your cave")
+    expect shows_soon(process, "Not saved")
     set_disk_fault(:error_after(syncs), optional: true)
     process.type_text("rya\r")
     scenarios.wait(600ms)
@@ -1281,6 +1288,7 @@ test "Ctrl-Z at a round's end, a result or a restart's first round leaves it sav
 type Suspension = from_outside | in_the_help | in_a_small_window | disk_just_mended | save_just_gone
 
 test "however the program is suspended, what the screen has shown is saved" with scenarios {
+  sim.set_max_delay(0ms)  // Or `suspend` would stop it partway through the key.
   (milestone, suspension) = (each(Milestone.all), each(Suspension.all))
   on_machine(() => {
     process = reach(milestone, is_disk_full: suspension is :disk_just_mended)
