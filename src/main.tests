@@ -1307,3 +1307,44 @@ test "however the program is suspended, what the screen has shown is saved" with
     expect_kept(process, milestone)
   })
 }
+
+test "\"Can't move on\" hides nothing, and goes five seconds after the last n" with scenarios {
+  (presses, meanwhile) = (each(1, 2), each("", "r"))
+  on_machine(() => {
+    write_file("caves/hill-2.json", "\{")
+    write_file(first_file, old_finished)
+    process = launch("Your cave is saved", "--hill 1")
+    for _ in 0..presses {
+      process.type_text("n")
+      scenarios.wait(4s)
+      expect shows_all(process, ["Can't move on: hill-2.json is damaged", "Mill Rising runs."])
+      expect shows_all(process, ["n next hill", "r restart", "q quit"])
+    }
+
+    process.type_text(meanwhile)
+    scenarios.wait(900ms)
+    expect screen_text(process).contains("Can't move on")
+    scenarios.wait(200ms)
+    expect not screen_text(process).contains("Can't move on")
+    remove_file("caves/hill-2.json")
+    press(process, if meanwhile == "r" { "nn" } else { "n" }, "Which spring")
+    expect screen_text(process).contains("Hill 2")
+  })
+}
+
+test "\"Not saved\" hides nothing, and stays until a save works" with scenarios {
+  on_machine(() => {
+    write_file(first_file, old_after_round_1)
+    set_disk_fault(:full)
+    process = launch("Round 2 of")
+    keys = Text(screen_text(process).lines()[23])
+    play_round(process, 2)
+    scenarios.wait(10s)
+    expect shows_all(process, ["Not saved: \"caves/hill-1.json\": no space", "You carry", keys])
+    expect shows_all(process, ["Alder Well", "[Mill Rising]", "Fern Keld"])
+    expect screen_text(process).count("to dig") >= 3
+    set_disk_fault(:ok)
+    scenarios.wait(1s)
+    expect saved_game().rounds_played == 2 and not screen_text(process).contains("Not saved")
+  })
+}
