@@ -28,6 +28,9 @@ pub type App {
   pub readonly is_cave_saved: Bool = false,
   is_choosing_spring: Bool = false,
 }
+  // **The screen never says both "Not saved" and "Your cave is saved".**
+  claim @save_problem is none or not @is_cave_saved
+
   // The forecasts are never out of date.
   claim @forecasts == forecasts_in(@game)
 

@@ -682,3 +682,14 @@ test "the line of keys fits in 80 columns, and offers r just where it works" {
   expect keys.contains("r restart") == after.contains(question)
   expect not after.contains("r restart")
 }
+
+test "whatever goes wrong with a save, the last four lines and the round can still be read" (
+  reason: Text,
+) {
+  var screen = each(Screen {}, at_sinkhole(), at_rest(false), at_rest(true))
+  before = screen.press(each("", "r")).lines().map(line => Text(line))
+  screen.app.mark_not_saved(reason.repeat(each(1, 100)))
+  after = screen.text()
+  expect after.contains("Not saved")
+  for line in [before[0]] + before[20..] { expect after.lines().has(line) }
+}
