@@ -53,6 +53,7 @@ None.
 - A finished game whose picture has gone gets a new one when it's opened. Whenever I leave a finished game, a signal included, its save and its picture are put back if they've gone, even beside a later game. If that fails, n and y show "Not saved" and stay on that game until I press them again.
 - Quitting puts a missing save back, even if I've played nothing. That includes the old game, if I've started again and haven't chosen a spring. A game that's already saved just as I leave it needs no writing, even on a full disk.
 - If the last save fails, as when a damaged save or another game is in the way or the folder has gone, the program says that it can't save. It exits with 1, unless a signal stopped it, when it still ends by that signal.
-- A save that fails is shown and tried again. Only one copy of the program can use a folder at a time. If the folder is moved during play, the saves follow it, and if it's deleted they fail. The folder can be a link, but the files in it can't.
+- A save that fails is tried again, and "Not saved" stays until one works. "Can't move on" goes five seconds after the last n that couldn't open the next hill. Each takes a row from the top of the hill, so the springs, the line below them and the line of keys can still be read. The screen never says both "Not saved" and "Your cave is saved".
+- Only one copy of the program can use a folder at a time. If the folder is moved during play, the saves follow it, and if it's deleted they fail. The folder can be a link, but the files in it can't.
 - A damaged file is refused and left alone. So is one that breaks the rules: its cracks have to be its hill's own, no narrower than they were, and no wider than the acid allows.
 - The race stands still while the window is too small.

@@ -77,7 +77,7 @@ fn State.save(edit self, saves: Saves) {
     if @app.stage() is :over(_) { @app.mark_cave_saved() }
   }
 
-  @app.set_save_problem(none)
+  @app.clear_save_problem()
 }
 
 fn save_with_picture(saves: Saves, slot: Slot, game: Game, edit ledger: Ledger) {
@@ -106,8 +106,9 @@ fn try_to_save(edit state: State, saves: Saves) {
 // This runs before the screen is drawn, since the program may be suspended as soon as it has been.
 fn autosave(edit state: State, saves: Saves) {
   if state.has_news() and state.app.save_problem is none { try_to_save(edit state, saves) }
-  is_failing = state.app.save_problem is not none and not state.app.is_cave_saved
-  if is_failing and ui.every("save", retry_interval) { try_to_save(edit state, saves) }
+  if state.app.save_problem is not none and ui.every("save", retry_interval) {
+    try_to_save(edit state, saves)
+  }
 
   // Nothing is tried again while it's suspended. The key is passed on, to do the suspending.
   ui.intercept_keys(event => {
@@ -123,7 +124,7 @@ fn next_hill(edit state: State, saves: Saves) {
 
   state.save(saves) catch e { return state.app.mark_not_saved("{e}") }
   next = state.app.game.hill.checked_add(1) else return
-  state = open_hill(saves, next) catch e { return state.app.set_save_problem("Can't move on: {e}") }
+  state = open_hill(saves, next) catch e { return state.app.mark_failed_move("{e}") }
 }
 
 // The old game is saved first, since it's still the hill's until a spring is chosen. A finished one

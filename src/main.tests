@@ -823,7 +823,8 @@ test "a failing disk and a power cut while starting again lose no final cave" wi
     set_disk_fault(:error_after(syncs), optional: true)
     process.type_text("rya\r")
     scenarios.wait(600ms)
-    is_new_game_saved = shows_all(process, ["[Alder Well]", "q quit"])
+    is_new_game_saved = shows_all(process, ["[Alder Well]", "You carry"])
+      and not screen_text(process).contains("Not saved")
     scenarios.power_loss()
     set_disk_fault(:ok)
     again = launch("Hill 1")
@@ -1340,7 +1341,11 @@ test "\"Not saved\" hides nothing, and stays until a save works" with scenarios 
     keys = Text(screen_text(process).lines()[23])
     play_round(process, 2)
     scenarios.wait(10s)
-    expect shows_all(process, ["Not saved: \"caves/hill-1.json\": no space", "You carry", keys])
+    expect shows_all(process, [
+      "Not saved: \"caves/hill-1.json\": the disk is full",
+      "You carry",
+      keys,
+    ])
     expect shows_all(process, ["Alder Well", "[Mill Rising]", "Fern Keld"])
     expect screen_text(process).count("to dig") >= 3
     set_disk_fault(:ok)

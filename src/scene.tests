@@ -71,9 +71,9 @@ fn expect_readable(app: App, size: (Int, Int)) {
   expect labels_on(app, size).sorted() == expected.sorted()
 }
 
-// The scene is most crowded in the smallest windows, which leave it 80 by 21.
+// The scene is most crowded in the smallest windows, which leave it 80 by 20 under "Not saved".
 type Columns = Int where 80 <= it <= 100
-type Rows = Int where 21 <= it <= 26
+type Rows = Int where 20 <= it <= 26
 
 test "every turn's sign can be read, at every junction" (
   hill: HillNumber,

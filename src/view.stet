@@ -13,6 +13,7 @@ import ./survey { Survey }
 
 const tick = 50ms
 const notice_time = 1s
+const move_problem_time = 5s
 const min_columns = 80
 const min_rows = 24
 const keepsake_size = (100, 30)
@@ -38,6 +39,11 @@ pub fn show(edit app: App) {
   // **Only y says yes.**
   claim before App.agree_to_restart(_) { last ui.is_pressed(:char('y')) returned true }
   claim if app.restart is :agreed and old app.restart is not :agreed { App.agree_to_restart called }
+
+  // Each failure has a timer of its own, which runs whatever else is on the screen.
+  if app.move_problem is not none and ui.after("move {app.failed_moves}", move_problem_time) {
+    app.clear_move_problem()
+  }
 
   ui.with_size((columns, rows) => {
     if columns < min_columns or rows < min_rows {
@@ -108,22 +114,25 @@ fn draw(app: App) {
       ui.label("Hill {app.game.hill} · Round {round} of {season_rounds}")
     })
 
+    if app.save_problem is some(reason) { warn("Not saved: {reason}") }
+    if app.move_problem is some(reason) { warn("Can't move on: {reason}") }
     ui.canvas((edit frame) => {
       scene.draw(edit frame, app)
       for row, line in plan_summary(app) { frame.put(1, row, line, chalk.style(bold: row == 0)) }
     })
 
     ui.styled_text(status(app), wraps: false, align: :center)
-    if app.save_problem is some(problem) {
-      ui.label(problem, style: palette.alarm.style(), align: :center)
-    } else {
-      ui.label(
-        if app.restart is :asking { answer_keys } else { key_help(app.stage(), app.is_cave_saved) },
-        style: palette.faint.style(),
-        align: :center,
-      )
-    }
+    ui.label(
+      if app.restart is :asking { answer_keys } else { key_help(app.stage(), app.is_cave_saved) },
+      style: palette.faint.style(),
+      align: :center,
+    )
   })
+}
+
+// It takes a row from the hill, and covers nothing.
+fn warn(message: Str) {
+  ui.label(message, style: palette.alarm.style(), align: :center)
 }
 
 // These lines go in the sky at the top left, where the hill leaves room for 17, 13 and 9 columns.
@@ -148,7 +157,7 @@ table key_help(stage: Stage, is_cave_saved: Bool) -> Str {
   :choosing_spring   | _     => "← → spring   Enter choose   ? how to play   q quit"
   :choosing_sinkhole | _     => "← → sinkhole  Enter start the race  Tab plan  r restart  ? how to play  q quit"
   :racing            | _     => "← ↓ → turn   Space dissolve   Tab plan   p pause   q quit"
-  :over(_)           | false => "Saving your cave…   r restart"
+  :over(_)           | false => "Saving your cave…   n next hill   r restart   q quit"
   :over(_)           | true  => "Your cave is saved.   n next hill   r restart   q quit"
 }
 

@@ -693,3 +693,17 @@ test "whatever goes wrong with a save, the last four lines and the round can sti
   expect after.contains("Not saved")
   for line in [before[0]] + before[20..] { expect after.lines().has(line) }
 }
+
+test "both messages can be read at once, with the result and the keys" {
+  var screen = at_rest(true)
+  screen.app.mark_cave_saved()
+  screen.app.mark_failed_move("it's damaged")
+  screen.app.mark_not_saved("it's full")
+  text = screen.text()
+  for part in ["Can't move on: it's damaged", "Not saved: it's full", "[Mill Rising]", "runs!"] {
+    expect text.contains(part)
+  }
+
+  expect text.contains("n next hill   r restart   q quit")
+  expect not text.contains("Your cave is saved")
+}
