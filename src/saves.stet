@@ -35,7 +35,23 @@ fn Ledger.has(self, slot: Slot, game: Game) -> Bool {
 }
 
 fn Ledger.add(edit self, slot: Slot, game: Game) {
+  claim every place: Slot {
+    every other: Game {
+      @has(place, other) == ((old self).has(place, other) or (place == slot and other == game))
+    }
+  }
+
   if not @has(slot, game) { @games.push(Frozen.of((slot, game))) }
+}
+
+spec fn grew_only_by(before: Ledger, after: Ledger, slot: Slot, game: Game?) -> Bool {
+  every place: Slot {
+    every other: Game {
+      if after.has(place, other) {
+        before.has(place, other) or (place == slot and game == some(other))
+      }
+    }
+  }
 }
 
 pub fn Saves.open(path: Path) -> Saves {
@@ -87,6 +103,8 @@ fn slot_of(name: Str, extension: Str) -> Slot? {
 // Returns none if the slot hasn't been played. A damaged file is a failure, since a new game would
 // be saved over it, and so is a picture whose finished game has gone.
 pub fn Saves.load(self, slot: Slot, edit ledger: Ledger) -> Game? {
+  claim if succeeds { grew_only_by(old ledger, ledger, slot, result) }
+
   found = @read_game(slot)
   @refuse_stray_picture(slot, found)
   if found is some(game) { ledger.add(slot, game) }
@@ -124,9 +142,15 @@ pub fn Saves.save(self, slot: Slot, game: Game, edit ledger: Ledger) {
   // **It replaces only an unfinished game from the ledger,** and no file that it couldn't read.
   claim never uses files except [files.read, Saves.write_game]
   claim before Saves.write_game(_, place, written, own) {
-    place == slot and written == game and every there: Game {
-      if own.has(slot, there) { there == game or (old ledger).has(slot, there) }
-    }
+    place == slot and written == game and grew_only_by(old ledger, own, slot, game)
+  }
+
+  claim grew_only_by(old ledger, ledger, slot, game)
+
+  // **It succeeds only if it found this game there, or wrote it.**
+  claim if succeeds {
+    Saves.write_game returned _
+      or (last Saves.read_game(slot: slot) returned found and found == some(game))
   }
 
   found = @read_own_game(slot, game, ledger)
@@ -153,7 +177,16 @@ fn Saves.refuse_later_game(self, slot: Slot) {
 
 // This is `io.Folder.save`, with a last look for a game that arrived while the disk was busy.
 fn Saves.write_game(self, slot: Slot, game: Game, edit ledger: Ledger) {
+  claim never uses files except [
+    files.read,
+    file_changes.with_uncommitted_file_in,
+    Disk.write_at,
+    Disk.sync,
+    PendingFile.commit_unsynced,
+    PendingFile.commit,
+  ]
   claim before file_changes.with_uncommitted_file_in(_, name) { name == game_file(slot) }
+  claim if succeeds { PendingFile.commit returned _ }
   claim before PendingFile.commit(_) { PendingFile.commit_unsynced returned _ }
   claim before PendingFile.commit_unsynced(_) {
     last Saves.read_game(slot: slot) returned found
@@ -192,6 +225,8 @@ fn Saves.read_own_game(self, slot: Slot, game: Game, ledger: Ledger) -> Game? {
 // A picture that's there already is kept. If it's from a try that was reported as failed, writing
 // its game again has made the folder's names durable.
 pub fn Saves.save_picture(self, slot: Slot, picture: Str, edit ledger: Ledger) {
+  claim ledger.games == old ledger.games
+
   if @has_picture(slot) { return }
   @folder.save_new(picture_file(slot), picture) catch e {
     if e.reason is :exists { return }
