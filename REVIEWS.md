@@ -1,4 +1,5 @@
 # Reviews
+Both bugs below have since been mended. So have the points for the owner, apart from those that README.md lists as limits.
 
 ## 2027-01-09, at 4684fce
 One bug, and it's a rare one. Nothing was found wrong in the water, the acid, the races or the plans.
