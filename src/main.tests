@@ -1,4 +1,5 @@
 // These tests run the real main on a simulated machine, where waiting takes no time.
+import file_details
 import json
 import sim
 import extra/tui
@@ -1351,5 +1352,173 @@ test "\"Not saved\" hides nothing, and stays until a save works" with scenarios 
     set_disk_fault(:ok)
     scenarios.wait(1s)
     expect saved_game().rounds_played == 2 and not screen_text(process).contains("Not saved")
+  })
+}
+
+test "n does nothing under the help, but moves on while the window is too small" with scenarios {
+  on_machine(() => {
+    process = launch_finished()
+    result = screen_text(process)
+    process.type_text("pn")
+    scenarios.wait(1s)
+    expect screen_text(process).contains("Paused")
+    process.type_text("\r")
+    scenarios.wait(1s)
+    expect screen_text(process) == result
+    process.resize(70, 20)
+    press(process, "", "waiting for a window")
+    process.type_text("n")
+    scenarios.wait(1s)
+    process.resize(80, 24)
+    press(process, "", "Which spring")
+    expect screen_text(process).contains("Hill 2")
+    expect read_file(first_file) == old_finished.utf8()
+    expect read_file(first_picture) == old_picture.utf8()
+  })
+}
+
+test "capital letters do nothing, even at the question" with scenarios {
+  on_machine(() => {
+    process = launch_finished()
+    result = screen_text(process)
+    for key in ["N", "R", "P", "Q"] {
+      process.type_text(key)
+      scenarios.wait(1s)
+      expect screen_text(process) == result and process.exit_code() is none
+    }
+
+    press(process, "r", question)
+    asking = screen_text(process)
+    process.type_text("Y")
+    scenarios.wait(1s)
+    expect screen_text(process) == asking
+  })
+}
+
+test "the question says what will become of the old game" with scenarios {
+  on_machine(() => {
+    finished = launch_finished()
+    press(finished, "r", "Your finished cave will be kept.")
+    quit(finished)
+    remove_file(first_picture)
+    write_file(first_file, old_after_round_1)
+    press(launch("Round 2 of"), "r", "The new game will replace this one.")
+  })
+}
+
+// Returns the line below the springs, with one space between its words.
+fn status_line(process: HostProcess) -> Text {
+  screen_text(process).lines()[22].words().list().join(" ")
+}
+
+test "Space stops at a crack that's 9 wide, and says to save the acid" with scenarios {
+  on_machine(() => {
+    write_file(first_file, old_after_round_1)
+    process = launch("Round 2 of")
+    process.type_text("\r\x1b[C      ")
+    expect shows_soon(process, "This crack is 9 wide.")
+    expect status_line(process) == "Acid ●······ This crack is 9 wide."
+    process.type_text(" ")
+    expect shows_soon(process, "wide open")
+    expect status_line(process)
+      == "Acid ●······ This crack is 9 wide. This passage is wide open. Save your acid."
+  })
+}
+
+test "at a sinkhole with no route, the prompt says that no turn reaches the spring" with scenarios {
+  on_machine(() => {
+    process = launch("Which spring")
+    press(process, "a\rdddd\r", "At the sinkhole.")
+    expect status_line(process)
+      == "Acid ●●●●●·· At the sinkhole. Choose a turn! None reaches your spring."
+  })
+}
+
+test "while a rival is still falling, the player is told where they came out" with scenarios {
+  on_machine(() => {
+    process = launch("Which spring")
+    press(process, "\r\r", "At the sinkhole.")
+    for key in "dsasdas".chars {
+      while not screen_text(process).contains("Choose a turn!") { scenarios.wait(50ms) }
+      process.type_text("{key}")
+      scenarios.wait(500ms)
+    }
+
+    expect shows_soon(process, "Out at")
+    expect status_line(process) == "Acid ●●●●●·· Out at Mill Rising."
+  })
+}
+
+test "Ctrl-Z in mid-race saves the race as it stands" with scenarios {
+  on_machine(() => {
+    write_file(first_file, old_after_round_1)
+    process = launch("Round 2 of")
+    process.type_text("\r\x1b[C  ")
+    suspend(process)
+    process.signal(:kill)
+    again = launch("Round 2 of")
+    expect status_line(again) == "Acid ●●●●●·· This crack is 5 wide."
+  })
+}
+
+test "a round from before this run isn't replaced if it's put back" with scenarios {
+  on_machine(() => {
+    write_file(first_file, old_after_round_1)
+    earlier = launch("Round 2 of")
+    play_round(earlier, 2)
+    quit(earlier)
+    process = launch("Round 3 of")
+    write_file(first_file, old_after_round_1)
+    process.type_text("q")
+    expect_failed_exit(process)
+    expect process.terminal_output()
+      .contains("can't save the game: hill-1.json now holds another game")
+    expect read_file(first_file) == old_after_round_1.utf8()
+  })
+}
+
+test "the folder can be a link" with scenarios {
+  on_machine(() => {
+    write_file("mine/hill-1.json", old_after_round_1)
+    scenarios.main_host().run_function(() => file_details.make_symlink("mine", "caves"))
+    process = launch("Round 2 of")
+    process.type_text("\t")
+    quit(process)
+    saved = read_file("mine/hill-1.json") else panic("it has gone")
+    expect json.decode_saved<Game>(saved).plan == :water
+  })
+}
+
+test "a save can't be a link" with scenarios {
+  on_machine(() => {
+    write_file("mine/hill-1.json", old_after_round_1)
+    scenarios.main_host().run_function(() => {
+      io.make_folders("caves")
+      file_details.make_symlink("../mine/hill-1.json", first_file)
+    })
+
+    ended = run_command("")
+    expect ended.exit_code == 1 and ended.stderr.contains("symbolic link")
+  })
+}
+
+test "a folder that's deleted can't be saved to, even if a copy takes its place" with scenarios {
+  on_machine(() => {
+    write_file(first_file, old_after_round_1)
+    process = launch("Round 2 of")
+    remove_folder()
+    write_file(first_file, old_after_round_1)
+    process.type_text("\tq")
+    expect_failed_exit(process)
+    expect read_file(first_file) == old_after_round_1.utf8()
+  })
+}
+
+test "even an empty file passes for a cave's picture, and is left as it is" with scenarios {
+  on_machine(() => {
+    write_file(first_file, old_finished)
+    write_file(first_picture, "")
+    quit(launch("Your cave is saved"))
+    expect read_file(first_picture) == ""
   })
 }
