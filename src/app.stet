@@ -23,18 +23,11 @@ pub type App {
   pub readonly notice: Text = "",
   pub readonly is_paused: Bool = false,
   pub readonly restart: Restart = :not_asked,
-  // Why the last save failed.
-  pub readonly save_problem: Text? = none,
   // Why the next hill wouldn't open, and how many times it hasn't.
   pub readonly move_problem: Text? = none,
   pub readonly failed_moves: Int = 0,
-  // Whether the finished game and its picture were both on the disk at the last look.
-  pub readonly is_cave_saved: Bool = false,
   is_choosing_spring: Bool = false,
 }
-  // **The screen never says both "Not saved" and "Your cave is saved".**
-  claim @save_problem is none or not @is_cave_saved
-
   // The forecasts are never out of date.
   claim @forecasts == forecasts_in(@game)
 
@@ -218,14 +211,6 @@ pub fn App.agree_to_restart(edit self) {
 }
 
 pub fn App.cancel_restart(edit self) { @restart = :not_asked }
-
-pub fn App.mark_not_saved(edit self, take reason: Text) {
-  (@save_problem, @is_cave_saved) = (reason, false)
-}
-
-pub fn App.clear_save_problem(edit self) { @save_problem = none }
-
-pub fn App.mark_cave_saved(edit self) { (@save_problem, @is_cave_saved) = (none, true) }
 
 pub fn App.mark_failed_move(edit self, take reason: Text) {
   (@move_problem, @failed_moves) = (reason, @failed_moves + 1)

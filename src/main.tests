@@ -9,6 +9,7 @@ import server/scenarios {
 }
 import ./bots { Bot }
 import ./flow
+import ./game { Game }
 import ./lattice { Spring, Turn }
 import ./picture { Layout }
 import ./rock { Rock }

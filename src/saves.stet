@@ -17,15 +17,19 @@ pub data Slot { hill: HillNumber, number: GameNumber = 1 }
 // that saves go to the folder that's locked even if that's moved.
 pub type Saves { folder: io.Folder, _lock: io.Lock }
 
-// What this run has done in the folder.
+// What this run has done in the folder, which decides what a save may write and what it must. It
+// doesn't say whether a game is saved. A save reads the disk for that, and save_status.stet keeps
+// the answer.
 pub type Ledger {
   // The games that it opened in each slot, or tried to write there, since a write that fails may
   // still have landed. A save may replace only these.
   games: List<Frozen<(Slot, Game)>>,
-  // Where it last opened or saved a finished game.
-  finished: Slot? = none,
-  // Whether a write landed and then failed. Its file reads back, but a power cut could lose it.
-  is_in_doubt: Bool = false,
+  // Where it last opened or saved a finished game. That game's files may be put back, even beside a
+  // picture or a later game.
+  finished_slot: Slot? = none,
+  // Set when a write lands and then fails. Its file reads back, but a power cut could lose it, so
+  // the next save writes the game even if it's there.
+  must_write_again: Bool = false,
 }
 
 pub fn Ledger.new() -> Ledger { Ledger { games: [] } }
@@ -108,7 +112,7 @@ pub fn Saves.load(self, slot: Slot, edit ledger: Ledger) -> Game? {
   found = @read_game(slot)
   @refuse_stray_picture(slot, found)
   if found is some(game) { ledger.add(slot, game) }
-  if found?.outcome() is not none { ledger.finished = slot }
+  if found?.outcome() is not none { ledger.finished_slot = slot }
   found
 }
 
@@ -139,7 +143,8 @@ pub fn Saves.has_picture(self, slot: Slot) -> Bool { @folder.exists(picture_file
 pub fn Saves.save(self, slot: Slot, game: Game, edit ledger: Ledger) {
   require slot.hill == game.hill
 
-  // **It replaces only an unfinished game from the ledger,** and no file that it couldn't read.
+  // **It writes only this game, in this slot,** and adds nothing else to the ledger. `write_game`
+  // says what that may replace.
   claim never uses files except [files.read, Saves.write_game]
   claim before Saves.write_game(_, place, written, own) {
     place == slot and written == game and grew_only_by(old ledger, own, slot, game)
@@ -154,17 +159,17 @@ pub fn Saves.save(self, slot: Slot, game: Game, edit ledger: Ledger) {
   }
 
   found = @read_own_game(slot, game, ledger)
-  needs_writing = found != some(game) or ledger.is_in_doubt
+  needs_writing = found != some(game) or ledger.must_write_again
 
   // A finished game that's only being put back has its own picture, and may have later games.
-  if needs_writing and ledger.finished != some(slot) {
+  if needs_writing and ledger.finished_slot != some(slot) {
     @refuse_later_game(slot)
     @refuse_stray_picture(slot, found)
   }
 
   ledger.add(slot, game)
   if needs_writing { @write_game(slot, game, edit ledger) }
-  if game.outcome() is not none { ledger.finished = slot }
+  if game.outcome() is not none { ledger.finished_slot = slot }
 }
 
 // The hill would open at the later one, and a save in this slot would never be seen.
@@ -188,6 +193,8 @@ fn Saves.write_game(self, slot: Slot, game: Game, edit ledger: Ledger) {
   claim before file_changes.with_uncommitted_file_in(_, name) { name == game_file(slot) }
   claim if succeeds { PendingFile.commit returned _ }
   claim before PendingFile.commit(_) { PendingFile.commit_unsynced returned _ }
+
+  // **It replaces only an unfinished game from the ledger,** and no file that it couldn't read.
   claim before PendingFile.commit_unsynced(_) {
     last Saves.read_game(slot: slot) returned found
       and (if found is some(there) {
@@ -203,10 +210,10 @@ fn Saves.write_game(self, slot: Slot, game: Game, edit ledger: Ledger) {
     _ = @read_own_game(slot, game, ledger)
 
     // The first renames it at once, and the second makes that durable.
-    ledger.is_in_doubt = true
+    ledger.must_write_again = true
     draft.commit_unsynced()
     draft.commit()
-    ledger.is_in_doubt = false
+    ledger.must_write_again = false
   })
 }
 
@@ -230,7 +237,7 @@ pub fn Saves.save_picture(self, slot: Slot, picture: Str, edit ledger: Ledger) {
   if @has_picture(slot) { return }
   @folder.save_new(picture_file(slot), picture) catch e {
     if e.reason is :exists { return }
-    if @has_picture(slot) catch _ { true } { ledger.is_in_doubt = true }
+    if @has_picture(slot) catch _ { true } { ledger.must_write_again = true }
     fail e
   }
 }

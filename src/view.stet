@@ -8,6 +8,7 @@ import ./palette { chalk }
 import ./plan
 import ./race { Race }
 import ./rock { cave_width }
+import ./save_status { SaveStatus }
 import ./scene
 import ./survey { Survey }
 
@@ -35,7 +36,7 @@ const instructions = """
   Wide cracks are faster, and draw more water in later rounds. Beat the rival drops down, and you'll carry more acid next time. Blue water is yours. To steal a rival's, meet its stream and dig a wider way out than it has.
   """
 
-pub fn show(edit app: App) {
+pub fn show(edit app: App, save_status: SaveStatus) {
   // **Only y says yes.**
   claim before App.agree_to_restart(_) { last ui.is_pressed(:char('y')) returned true }
   claim if app.restart is :agreed and old app.restart is not :agreed { App.agree_to_restart called }
@@ -49,7 +50,7 @@ pub fn show(edit app: App) {
     if columns < min_columns or rows < min_rows {
       ui.text("The game is waiting for a window of at least {min_columns} by {min_rows}.")
     } else {
-      draw(app)
+      draw(app, save_status)
       if app.is_paused {
         pause_dialog(edit app)
       } else if app.restart is :asking {
@@ -61,6 +62,23 @@ pub fn show(edit app: App) {
   })
 
   if ui.is_pressed(:char('q')) { ui.quit() }
+}
+
+// Returns true at n, once the game is over. Call it after `show`, so that a dialog has the key
+// first. It works however small the window is.
+pub fn asks_for_next_hill(app: App) -> Bool {
+  app.stage() is :over(_) and app.restart is :not_asked and ui.is_pressed(:char('n'))
+}
+
+// Returns true at Ctrl-Z, even in a dialog. The key is passed on, to do the suspending.
+pub fn is_suspending() -> Bool {
+  var is_pressed = false
+  ui.intercept_keys(event => {
+    if event is :key(:char('z'), :ctrl) { is_pressed = true }
+    false
+  })
+
+  is_pressed
 }
 
 fn play(edit app: App) {
@@ -105,7 +123,7 @@ fn restart_dialog(edit app: App) {
   })
 }
 
-fn draw(app: App) {
+fn draw(app: App, save_status: SaveStatus) {
   ui.column(height: :fill, style: chalk.style(), () => {
     ui.row(padding: (1, 0), () => {
       ui.label("A Drop Through Limestone", style: chalk.style(bold: true))
@@ -114,7 +132,7 @@ fn draw(app: App) {
       ui.label("Hill {app.game.hill} · Round {round} of {season_rounds}")
     })
 
-    if app.save_problem is some(reason) { warn("Not saved: {reason}") }
+    if save_status is :failed(reason) { warn("Not saved: {reason}") }
     if app.move_problem is some(reason) { warn("Can't move on: {reason}") }
     ui.canvas((edit frame) => {
       scene.draw(edit frame, app)
@@ -123,7 +141,11 @@ fn draw(app: App) {
 
     ui.styled_text(status(app), wraps: false, align: :center)
     ui.label(
-      if app.restart is :asking { answer_keys } else { key_help(app.stage(), app.is_cave_saved) },
+      if app.restart is :asking {
+        answer_keys
+      } else {
+        key_help(app.stage(), save_status is :cave_saved)
+      },
       style: palette.faint.style(),
       align: :center,
     )

@@ -7,11 +7,17 @@ import ./plan { Plan }
 import ./rock { Rock, Width }
 import ./samples { worn_rock }
 
-type Screen { app: App = App(1), session: ui.Session = ui.Session.new((80, 24)) }
-
-fn Screen.text(edit self) -> Text {
-  @session.render((edit provider) => with ui.View = edit provider { show(edit @app) }).text()
+type Screen {
+  app: App = App(1),
+  save_status: SaveStatus = :rounds_saved(0),
+  session: ui.Session = ui.Session.new((80, 24)),
 }
+
+fn Screen.frame(edit self) -> tui.Frame {
+  @session.render((edit provider) => with ui.View = edit provider { show(edit @app, @save_status) })
+}
+
+fn Screen.text(edit self) -> Text { @frame().text() }
 
 fn Screen.press(edit self, keys: Str) -> Text {
   _ = @text()
@@ -548,8 +554,7 @@ test "Tab does nothing while choosing a spring, paused or out of sight, or once 
 
 // Returns the turn's sign that's drawn in bold.
 fn Screen.bright_sign(edit self) -> Text {
-  frame = @session.render((edit provider) => with ui.View = edit provider { show(edit @app) })
-  bold = frame.runs()[1..20].flat_map(row => row.filter(run => run.style.bold))
+  bold = @frame().runs()[1..20].flat_map(row => row.filter(run => run.style.bold))
   bold
     .flat_map(run => run.text.char_list())
     .filter(c => c is '←' | '↓' | '→')
@@ -674,10 +679,10 @@ test "r and y do nothing while choosing a spring, racing, paused or out of sight
 
 test "the line of keys fits in 80 columns, and offers r just where it works" {
   var saved = at_rest(true)
-  saved.app.mark_cave_saved()
+  saved.save_status = :cave_saved
   var screen = each(Screen {}, at_sinkhole(), at_rest(false), at_rest(true), saved)
   keys = screen.text().lines()[23]
-  expect keys.trim() == key_help(screen.app.stage(), screen.app.is_cave_saved)
+  expect keys.trim() == key_help(screen.app.stage(), screen.save_status is :cave_saved)
   after = screen.press("r")
   expect keys.contains("r restart") == after.contains(question)
   expect not after.contains("r restart")
@@ -688,7 +693,7 @@ test "whatever goes wrong with a save, the last four lines and the round can sti
 ) {
   var screen = each(Screen {}, at_sinkhole(), at_rest(false), at_rest(true))
   before = screen.press(each("", "r")).lines().map(line => Text(line))
-  screen.app.mark_not_saved(reason.repeat(each(1, 100)))
+  screen.save_status = :failed(reason.repeat(each(1, 100)))
   after = screen.text()
   expect after.contains("Not saved")
   for line in [before[0]] + before[20..] { expect after.lines().has(line) }
@@ -696,9 +701,8 @@ test "whatever goes wrong with a save, the last four lines and the round can sti
 
 test "both messages can be read at once, with the result and the keys" {
   var screen = at_rest(true)
-  screen.app.mark_cave_saved()
   screen.app.mark_failed_move("it's damaged")
-  screen.app.mark_not_saved("it's full")
+  screen.save_status = :failed("it's full")
   text = screen.text()
   for part in ["Can't move on: it's damaged", "Not saved: it's full", "[Mill Rising]", "runs!"] {
     expect text.contains(part)
