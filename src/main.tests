@@ -2,57 +2,24 @@
 import file_details
 import json
 import sim
-import extra/tui
 import server/scenarios {
   DiskFault, HostProcess, becomes_true, read_file, remove_file, run_command, set_disk_fault,
   start_command, write_file,
 }
 import ./bots { Bot }
-import ./flow
 import ./game { Game }
-import ./lattice { Spring, Turn }
-import ./picture { Layout }
-import ./rock { Rock }
-
-const first_file = "caves/hill-1.json"
-
-fn on_machine(scene: fn()) { scenarios.run(main, autostart: false, scene) }
-
-fn screen_text(process: HostProcess) -> Text {
-  var pane = tui.Pane.new(80, 24, 0)
-  _ = pane.push(process.terminal_output().bytes)
-  pane.frame(0).text()
+import ./lattice { Spring }
+import ./scenarios/fixtures {
+  Start, Stranger, about_to_end_round, after_round_1, fresh_gauges, game_after, old_after_round_1,
+  old_finished, old_mid_race, old_picture, question, round_2_gauges,
+}
+import ./scenarios/machine {
+  expect_failed_exit, first_file, first_picture, forecasts, is_picture_of, launch, play_first_round,
+  play_round, press, quit, remove_folder, saved_game, says_saved_or_moved_on, screen_text,
+  second_file, shows_all, status_line, suspend, wait_for,
 }
 
-fn press(process: HostProcess, keys: Str, expected: Str) {
-  process.type_text(keys)
-  expect becomes_true(1s, () => screen_text(process).contains(expected))
-}
-
-fn launch(expected: Str, arguments: Str = "") -> HostProcess {
-  process = start_command(arguments, has_terminal: true)
-  expect becomes_true(1s, () => screen_text(process).contains(expected))
-  process
-}
-
-// Returns within 10 ms of the text being shown, where `becomes_true` can take 400.
-fn shows_soon(process: HostProcess, text: Str) -> Bool {
-  for _ in 0..100 {
-    if screen_text(process).contains(text) { return true }
-    scenarios.wait(10ms)
-  }
-
-  false
-}
-
-fn quit(process: HostProcess) {
-  process.type_text("q")
-  expect process.wait_for_exit(1s) == 0
-}
-
-fn saved_game() -> Game {
-  json.decode_saved<Game>(read_file(first_file) else panic("nothing is saved"))
-}
+pub fn on_machine(scene: fn()) { scenarios.run(main, autostart: false, scene) }
 
 test "q quits and puts the terminal back, and nothing is saved before a spring is chosen"
     with scenarios {
@@ -92,21 +59,20 @@ test "it says so if there's no terminal" with scenarios {
 test "it carries on with the highest hill in the folder" with scenarios {
   on_machine(() => {
     for hill in [10, 9] {
-      process = launch("Hill {hill}", "--hill {hill} --folder mine")
+      process = launch("Hill {hill}", arguments: "--hill {hill} --folder mine")
       press(process, "\r", "You carry")
       quit(process)
     }
 
-    quit(launch("Hill 10", "--folder mine"))
+    quit(launch("Hill 10", arguments: "--folder mine"))
     expect run_command("--hill 0").exit_code == 2
   })
 }
 
 test "a file that's only named like a hill's game isn't carried on with" with scenarios {
   on_machine(() => {
-    write_file(first_file, json.encode(Game(1, :west)))
     write_file("caves/hill-007.json", json.encode(Game(1, :west)))
-    quit(launch("Hill 1 "))
+    quit(launch("Hill 1 ", save: json.encode(Game(1, :west))))
   })
 }
 
@@ -139,20 +105,13 @@ test "a damaged game is refused, and left as it is" with scenarios {
 
 test "the final cave survives a power cut" with scenarios {
   on_machine(() => {
-    write_file(first_file, json.encode(bots.about_to_win()))
-    _ = launch("Mill Rising runs!")
+    _ = launch("Mill Rising runs!", save: json.encode(bots.about_to_win()))
     scenarios.wait(1s)
     scenarios.power_loss()
     expect saved_game().outcome() == :won
-    picture = read_file("caves/hill-1.txt") else panic("there's no picture")
+    picture = read_file(first_picture) else panic("there's no picture")
     expect picture.starts_with("Hill 1. Mill Rising runs!") and picture.contains("⣿")
   })
-}
-
-// Returns whether a saved picture is of this rock. The sinkholes' marks are on a row with no dots.
-fn is_picture_of(saved: Str, rock: Rock) -> Bool {
-  hill = picture.draw_hill(Layout(1, 100, 28), rock, flow.through(rock), :middle).text()
-  saved.lines()[3..30] == hill.lines()[1..28]
 }
 
 test "a win, a loss and a draw each leave a picture of the final widths" with scenarios {
@@ -164,10 +123,9 @@ test "a win, a loss and a draw each leave a picture of the final widths" with sc
   is_quitting = each(false, true)
   ending = bots.about_to_end(spring, bot)
   on_machine(() => {
-    write_file(first_file, json.encode(ending))
-    process = launch(verdict)
+    process = launch(verdict, save: json.encode(ending))
     if is_quitting { quit(process) } else { scenarios.wait(1s) }
-    saved = read_file("caves/hill-1.txt") else panic("there's no picture")
+    saved = read_file(first_picture) else panic("there's no picture")
     expect saved.starts_with("Hill 1. {verdict}") and saved_game().outcome() is not none
     expect is_picture_of(saved, saved_game().rock())
     expect not is_picture_of(saved, Game(1, spring).rock())
@@ -176,15 +134,14 @@ test "a win, a loss and a draw each leave a picture of the final widths" with sc
 
 test "a save that fails is reported, and tried again" with scenarios {
   on_machine(() => {
-    write_file(first_file, json.encode(bots.about_to_win()))
     set_disk_fault(:full)
-    process = launch("Not saved")
+    process = launch("Not saved", save: json.encode(bots.about_to_win()))
     process.type_text("n")
     scenarios.wait(1s)
     expect screen_text(process).contains("Hill 1") and screen_text(process).contains("Not saved")
     expect saved_game().outcome() is none
     set_disk_fault(:ok)
-    expect becomes_true(1s, () => screen_text(process).contains("Your cave is saved"))
+    wait_for(process, "Your cave is saved")
     expect saved_game().outcome() == :won
     quit(process)
   })
@@ -193,13 +150,12 @@ test "a save that fails is reported, and tried again" with scenarios {
 test "moving on to the next hill overwrites neither game" with scenarios {
   finished = json.encode(bots.played_out(1, :middle, :quick))
   on_machine(() => {
-    write_file(first_file, finished)
-    process = launch("Mill Rising runs!")
+    process = launch("Mill Rising runs!", save: finished)
     press(process, "\r asdn", "Hill 2")
     press(process, "d\r", "You carry")
     quit(process)
 
-    again = launch("Mill Rising runs!", "--hill 1")
+    again = launch("Mill Rising runs!", arguments: "--hill 1")
     press(again, "n", "[Fern Keld]")
     quit(again)
     expect read_file(first_file) == finished
@@ -212,8 +168,7 @@ test "a picture whose game was deleted isn't overwritten by a new game" with sce
     ended = run_command("--hill 2")
     expect ended.exit_code == 1 and ended.stderr.contains("hill-2.txt")
 
-    write_file(first_file, json.encode(bots.about_to_win()))
-    process = launch("Mill Rising runs!")
+    process = launch("Mill Rising runs!", save: json.encode(bots.about_to_win()))
     press(process, "n", "Can't move on")
     quit(process)
     expect read_file("caves/hill-2.txt") == "my cave" and read_file("caves/hill-2.json") is none
@@ -222,19 +177,16 @@ test "a picture whose game was deleted isn't overwritten by a new game" with sce
 
 test "a kill just as the screen says that the cave is saved doesn't lose it" with scenarios {
   on_machine(() => {
-    write_file(first_file, json.encode(bots.about_to_win()))
-    process = start_command("", has_terminal: true)
-    expect shows_soon(process, "Your cave is saved")
+    process = launch("Your cave is saved", save: json.encode(bots.about_to_win()))
     process.signal(:kill)
-    expect saved_game().outcome() == :won and read_file("caves/hill-1.txt") is not none
+    expect saved_game().outcome() == :won and read_file(first_picture) is not none
   })
 }
 
 test "a finished game whose picture has gone gets it back" with scenarios {
   on_machine(() => {
-    write_file(first_file, json.encode(bots.played_out(1, :middle, :quick)))
-    quit(launch("Your cave is saved"))
-    saved = read_file("caves/hill-1.txt") else panic("there's no picture")
+    quit(launch("Your cave is saved", save: json.encode(bots.played_out(1, :middle, :quick))))
+    saved = read_file(first_picture) else panic("there's no picture")
     expect is_picture_of(saved, saved_game().rock())
   })
 }
@@ -245,12 +197,9 @@ test "whatever the disk does, the screen says that the cave is saved just when i
   fault: DiskFault = each(:ok, :full, :slow(100ms), :error_after(each(0..6)))
   key = each("", "n")
   on_machine(() => {
-    write_file(first_file, json.encode(game))
-
     // This keeps a finished game from getting its picture before the fault is set.
     set_disk_fault(:full, optional: true)
-    process = start_command("", has_terminal: true)
-    expect shows_soon(process, "Hill 1")
+    process = launch("Hill 1", save: json.encode(game))
     set_disk_fault(fault, optional: true)
     for step in 0..50 {
       if step == 3 { process.type_text(key) }
@@ -261,13 +210,8 @@ test "whatever the disk does, the screen says that the cave is saved just when i
 
     expect says_saved_or_moved_on(process)
     scenarios.power_loss()
-    expect saved_game().outcome() is not none and read_file("caves/hill-1.txt") is not none
+    expect saved_game().outcome() is not none and read_file(first_picture) is not none
   })
-}
-
-fn says_saved_or_moved_on(process: HostProcess) -> Bool {
-  screen = screen_text(process)
-  screen.contains("Your cave is saved") or screen.contains("Hill 2")
 }
 
 test "a game whose folder was moved doesn't save into the one that took its place" with scenarios {
@@ -280,17 +224,17 @@ test "a game whose folder was moved doesn't save into the one that took its plac
     quit(second)
     quit(first)
     expect saved_game().spring == :east
-    quit(launch("[Alder Well]", "--folder old"))
+    quit(launch("[Alder Well]", arguments: "--folder old"))
   })
 }
 
 test "an earlier save that's put back can't be played over its hill's final cave" with scenarios {
   on_machine(() => {
-    write_file("caves/hill-1.txt", "my cave")
+    write_file(first_picture, "my cave")
     write_file(first_file, json.encode(bots.about_to_win()))
     process = start_command("", has_terminal: true)
     scenarios.wait(1s)
-    expect read_file("caves/hill-1.txt") == "my cave"
+    expect read_file(first_picture) == "my cave"
     expect process.exit_code() == 1
   })
 }
@@ -312,35 +256,15 @@ test "a power cut at any point in the last save leaves a hill that opens and get
     with scenarios {
   syncs = each(0..6)
   on_machine(() => {
-    write_file(first_file, json.encode(bots.about_to_win()))
-    process = start_command("", has_terminal: true)
-    expect shows_soon(process, "Hill 1")
+    process = launch("Hill 1", save: json.encode(bots.about_to_win()))
     set_disk_fault(:error_after(syncs), optional: true)
     scenarios.wait(400ms)
     scenarios.power_loss()
     set_disk_fault(:ok)
     quit(launch("Your cave is saved"))
-    saved = read_file("caves/hill-1.txt") else panic("there's no picture")
+    saved = read_file(first_picture) else panic("there's no picture")
     expect saved_game().outcome() == :won and is_picture_of(saved, saved_game().rock())
   })
-}
-
-// Starts a round and plays it, spending acid. Returns within 100 ms of its end.
-fn play_round(process: HostProcess, round: Int) {
-  // `screen_text` would replay all the output each time, which is slow over a whole race.
-  var pane = tui.Pane.new(80, 24, 0), shown = 0
-  process.type_text("\r")
-  for _ in 0..300 {
-    // One of these turns is always open.
-    process.type_text("dsa ")
-    scenarios.wait(100ms)
-    output = process.terminal_output()
-    _ = pane.push(output.bytes[shown..])
-    shown = output.size
-    if pane.frame(0).text().contains("Round {round + 1} of") { return }
-  }
-
-  panic("the round didn't end")
 }
 
 test "a second after any round, a kill loses none of its widths, percentages or acid"
@@ -359,26 +283,13 @@ test "a second after any round, a kill loses none of its widths, percentages or 
 
 test "a round on the next hill survives a kill too" with scenarios {
   on_machine(() => {
-    write_file(first_file, json.encode(bots.played_out(1, :middle, :quick)))
-    process = launch("Your cave is saved")
+    process = launch("Your cave is saved", save: json.encode(bots.played_out(1, :middle, :quick)))
     press(process, "n\r", "You carry")
     play_round(process, 1)
     scenarios.wait(900ms)
     process.signal(:kill)
     _ = launch("Hill 2 · Round 2 of")
   })
-}
-
-// Returns a game on hill 1 in which that round will end at the next tick.
-fn about_to_end_round(round: Int) -> Game {
-  var game = Game(1, :middle)
-  for _ in 1..round { bots.play_round(edit game, :idle) }
-  game.start_round(2)
-  while game.race is some(race) and not race.after_tick().is_over() {
-    bots.play_tick(edit game, :idle, 0)
-  }
-
-  game
 }
 
 type Pastime = resting | pausing | racing_again | holding_a_key | shrinking_the_window
@@ -389,9 +300,7 @@ test "a round survives a kill, whatever the player does in the second after it" 
   var ended = copy start
   ended.tick()
   on_machine(() => {
-    write_file(first_file, json.encode(start))
-    process = start_command("", has_terminal: true)
-    expect shows_soon(process, "Round {round + 1} of")
+    process = launch("Round {round + 1} of", save: json.encode(start))
     match pastime {
       :pausing => process.type_text("p")
       :racing_again => process.type_text("\r")
@@ -412,59 +321,45 @@ test "a round survives a kill, whatever the player does in the second after it" 
   })
 }
 
-// The last release without plans wrote these, all on hill 1. The race is the second.
-const old_after_round_1: [u8] = embed "golden/after-round-1.json"
-const old_mid_race: [u8] = embed "golden/mid-race.json"
-const old_finished: [u8] = embed "golden/finished.json"
-const old_picture: [u8] = embed "golden/finished.txt"
-
 test "games that were saved before there were plans still open" with scenarios {
   (file, shown) = each(
     (old_after_round_1, "38% · 26 to dig"),
     (old_mid_race, "Acid ●●●●"),
     (old_finished, "Mill Rising runs."),
   )
-  on_machine(() => {
-    write_file(first_file, file)
-    quit(launch(shown))
-  })
+  on_machine(() => quit(launch(shown, save: file)))
 }
 
 test "the final picture is drawn just as it was before there were plans" with scenarios {
   on_machine(() => {
-    write_file(first_file, old_finished)
-    quit(launch("Your cave is saved"))
-    expect read_file("caves/hill-1.txt") == old_picture.utf8()
+    quit(launch("Your cave is saved", save: old_finished))
+    expect read_file(first_picture) == old_picture
   })
 }
 
 test "the plan is kept on quitting, and the next hill starts on the cave plan" with scenarios {
   on_machine(() => {
-    write_file(first_file, old_mid_race)
-    process = launch("Cave plan")
+    process = launch("Cave plan", save: old_mid_race)
     press(process, "\t", "Water plan")
     quit(process)
     quit(launch("Water plan"))
 
     var ending = bots.about_to_win()
     ending.switch_plan()
-    write_file(first_file, json.encode(ending))
-    press(launch("Your cave is saved"), "n\r", "Cave plan")
+    press(launch("Your cave is saved", save: json.encode(ending)), "n\r", "Cave plan")
   })
 }
 
 test "Tab changes neither a finished game's save nor its picture" with scenarios {
   on_machine(() => {
-    write_file(first_file, old_finished)
-    write_file("caves/hill-1.txt", old_picture)
-    process = launch("Your cave is saved")
+    process = launch("Your cave is saved", save: old_finished, picture: old_picture)
     before = screen_text(process)
     process.type_text("\t")
     scenarios.wait(1s)
     expect screen_text(process) == before
     quit(process)
-    expect read_file(first_file) == old_finished.utf8()
-    expect read_file("caves/hill-1.txt") == old_picture.utf8()
+    expect read_file(first_file) == old_finished
+    expect read_file(first_picture) == old_picture
   })
 }
 
@@ -476,9 +371,7 @@ test "what the round did, and the plan, are still there on reopening" with scena
     press(process, "\t", "Water plan")
     quit(process)
     screen = screen_text(launch("Water plan"))
-    for gauge in ["31% (+2) · 22 to dig", "38% (-4) · 26 to dig", "32% (+1) · 30 to dig"] {
-      expect screen.contains(gauge)
-    }
+    for gauge in round_2_gauges { expect screen.contains(gauge) }
   })
 }
 
@@ -486,26 +379,20 @@ test "a game from before there were plans shows no changes until its next round 
     with scenarios {
   file = each(old_after_round_1, old_mid_race)
   on_machine(() => {
-    write_file(first_file, file)
-    process = launch("Cave plan")
+    process = launch("Cave plan", save: file)
     expect not screen_text(process).contains("% (")
     play_round(process, 2)
     expect screen_text(process).count("% (") == 3
   })
 }
 
-const second_file = "caves/hill-1-game-2.json"
-
 test "a hill opens at its latest game, which gets a picture of its own" with scenarios {
   on_machine(() => {
-    write_file(first_file, old_finished)
-    write_file("caves/hill-1.txt", "my cave")
     write_file(second_file, json.encode(bots.about_to_end(:middle, :idle)))
-    quit(launch("The rains have ended"))
+    quit(launch("The rains have ended", save: old_finished, picture: "my cave"))
     saved = read_file("caves/hill-1-game-2.txt") else panic("there's no picture")
     expect saved.starts_with("Hill 1. The rains have ended")
-    expect read_file(first_file) == old_finished.utf8()
-      and read_file("caves/hill-1.txt") == "my cave"
+    expect read_file(first_file) == old_finished and read_file(first_picture) == "my cave"
   })
 }
 
@@ -531,55 +418,15 @@ test "a save fails if a later game that's copied in during play would hide it" w
     process.type_text("q")
     expect process.wait_for_exit(1s) == 1
     expect process.terminal_output().contains("hill-1-game-2 is a later game")
-    expect read_file(second_file) == old_after_round_1.utf8()
+    expect read_file(second_file) == old_after_round_1
   })
-}
-
-const question = "Start this hill again?"
-const fresh_gauges = ["29% · 25 to dig", "42% · 26 to dig", "31% · 33 to dig"]
-const round_2_gauges = ["31% (+2) · 22 to dig", "38% (-4) · 26 to dig", "32% (+1) · 30 to dig"]
-
-fn shows_all(process: HostProcess, texts: [Str]) -> Bool {
-  screen = screen_text(process)
-  texts.all(text => screen.contains(text))
-}
-
-// Returns what's written beside the sinkholes, from west to east.
-fn forecasts(process: HostProcess) -> Text {
-  sky = screen_text(process).lines()[1].replace("(●)", " ")
-  sky.words().filter(word => word.ends_with("%") or word == "×").join(" ")
-}
-
-// Takes → ↓ ← ↓ → ← ↓ from the chosen sinkhole, and spends no acid.
-fn play_first_round(process: HostProcess) {
-  press(process, "\r", "Choose a turn!")
-  for key in "dsasdas".chars {
-    process.type_text("{key}")
-    scenarios.wait(3s)
-  }
-
-  expect becomes_true(5s, () => screen_text(process).contains("Round 2 of"))
-}
-
-// Opens hill 1 as that round leaves it.
-fn launch_round_2(arguments: Str = "") -> HostProcess {
-  var game = Game(1, :middle)
-  game.start_round(2)
-  for turn in [Turn.right, :down, :left, :down, :right, :left, :down] {
-    expect game.steer(turn)
-    for _ in 0..60 { game.tick() }
-  }
-
-  write_file(first_file, json.encode(game))
-  process = launch("Round 2 of", arguments)
-  expect shows_all(process, round_2_gauges)
-  process
 }
 
 test "a hill that's started again is fresh, and its first round goes as it did before"
     with scenarios {
   on_machine(() => {
-    process = launch_round_2()
+    process = launch("Round 2 of", save: after_round_1)
+    expect shows_all(process, round_2_gauges)
     press(process, "\try", "Which spring")
     expect shows_all(process, ["[Mill Rising]", "Round 1 of 16"])
       and shows_all(process, fresh_gauges)
@@ -598,8 +445,7 @@ test "saying no changes neither the screen nor the save, and doesn't move on to 
     with scenarios {
   (file, no) = (each(old_after_round_1, old_finished), each("n", "\x1b"))
   on_machine(() => {
-    write_file(first_file, file)
-    process = launch("Hill 1")
+    process = launch("Hill 1", save: file)
     scenarios.wait(1s)
     (before, saved) = (screen_text(process), read_file(first_file))
     press(process, "r", question)
@@ -619,15 +465,14 @@ test "saying no changes neither the screen nor the save, and doesn't move on to 
 
 test "the question waits while the window is too small" with scenarios {
   on_machine(() => {
-    write_file(first_file, old_finished)
-    process = launch("Your cave is saved")
+    process = launch("Your cave is saved", save: old_finished)
     press(process, "r", question)
     process.resize(60, 10)
-    press(process, "", "waiting for a window")
+    wait_for(process, "waiting for a window")
     process.type_text(each("y", "n"))
     scenarios.wait(1s)
     process.resize(80, 24)
-    press(process, "", question)
+    wait_for(process, question)
     press(process, "n", "Mill Rising runs.")
   })
 }
@@ -635,7 +480,7 @@ test "the question waits while the window is too small" with scenarios {
 test "a hill can be started again for another spring, where the next choice then starts"
     with scenarios {
   on_machine(() => {
-    process = launch_round_2()
+    process = launch("Round 2 of", save: after_round_1)
     process.type_text("ry\x1b[D\r")
     quit(process)
     again = launch("You carry 5 acid")
@@ -650,7 +495,7 @@ test "quitting before a spring is chosen leaves the hill as it was, plan and all
   (tab, plan) = each(("", "Cave plan"), ("\t", "Water plan"))
   keys = each("r", "ry", "rya")
   on_machine(() => {
-    process = launch_round_2()
+    process = launch("Round 2 of", save: after_round_1)
     process.type_text(tab + keys)
     quit(process)
     again = launch("Round 2 of")
@@ -658,15 +503,15 @@ test "quitting before a spring is chosen leaves the hill as it was, plan and all
   })
 }
 
-test "that goes for a game that had never been saved, and for a finished one" with scenarios {
+test "quitting before a spring is chosen keeps an old game that was never saved, or is finished"
+    with scenarios {
   on_machine(() => {
     process = launch("Which spring")
     process.type_text("a\rryd")
     quit(process)
     quit(launch("[Alder Well]"))
 
-    write_file(first_file, old_finished)
-    finished = launch("Mill Rising runs.")
+    finished = launch("Mill Rising runs.", save: old_finished)
     press(finished, "ry", "Which spring")
     scenarios.wait(1s)
     quit(finished)
@@ -676,8 +521,9 @@ test "that goes for a game that had never been saved, and for a finished one" wi
 
 test "r and y leave a race alone, paused or not" with scenarios {
   on_machine(() => {
-    process = launch_round_2()
+    process = launch("Round 2 of", save: after_round_1)
     press(process, "\rd ry", "Acid ●●●●·")
+    scenarios.wait(400ms)
     expect not screen_text(process).contains(question)
     press(process, "pry", "Paused")
     press(process, "p", "Acid ●●●●·")
@@ -691,14 +537,16 @@ test "starting one hill again leaves another's race as it was" with scenarios {
   racing.start_round(3)
   on_machine(() => {
     write_file("caves/hill-2.json", json.encode(racing))
-    process = launch_round_2("--hill 1")
+    process = launch("Round 2 of", save: after_round_1, arguments: "--hill 1")
     process.type_text("ry\r")
     quit(process)
     expect read_file("caves/hill-2.json") == json.encode(racing)
     carried_on = launch("Hill 2")
     expect shows_all(carried_on, ["Acid ●●●●●"])
     quit(carried_on)
-    expect shows_all(launch("Hill 1 · Round 1 of", "--hill 1"), ["[Mill Rising]", "You carry"])
+    expect shows_all(launch("Hill 1 · Round 1 of", arguments: "--hill 1"), [
+      "[Mill Rising]", "You carry",
+    ])
   })
 }
 
@@ -707,18 +555,16 @@ test "after a win, a loss or a draw, the new game is the hill's, and the old cav
   (spring, bot) = each((Spring.middle, Bot.quick), (:west, :idle), (:middle, :idle))
   ending = bots.about_to_end(spring, bot)
   on_machine(() => {
-    write_file(first_file, json.encode(ending))
     set_disk_fault(:full)
-    process = start_command("", has_terminal: true)
+    process = launch("Not saved", save: json.encode(ending))
 
     // These keys come before the cave would have been saved.
-    expect shows_soon(process, "Not saved")
     set_disk_fault(:ok)
     press(process, "ry\r", "You carry 5 acid")
     quit(process)
     expect shows_all(launch("Round 1 of"), ["[{spring.title}]", "You carry 5 acid"])
     expect saved_game().outcome() is not none
-    saved = read_file("caves/hill-1.txt") else panic("there's no picture")
+    saved = read_file(first_picture) else panic("there's no picture")
     expect is_picture_of(saved, saved_game().rock())
   })
 }
@@ -748,8 +594,7 @@ test "a hill can be started again and again, and every final cave is kept" with 
 test "a second after its spring is chosen, the new game survives a power cut" with scenarios {
   file = each(old_after_round_1, old_finished)
   on_machine(() => {
-    write_file(first_file, file)
-    process = launch("Hill 1")
+    process = launch("Hill 1", save: file)
     process.type_text("rydd\r")
     scenarios.wait(1s)
     scenarios.power_loss()
@@ -759,12 +604,11 @@ test "a second after its spring is chosen, the new game survives a power cut" wi
 
 test "moving on to a hill that was started again opens its new game" with scenarios {
   on_machine(() => {
-    write_file(first_file, old_finished)
     write_file("caves/hill-2.json", json.encode(bots.played_out(2, :middle, :quick)))
-    process = launch("Hill 2")
+    process = launch("Hill 2", save: old_finished)
     process.type_text("rya\r")
     quit(process)
-    first = launch("Hill 1", "--hill 1")
+    first = launch("Hill 1", arguments: "--hill 1")
     press(first, "n", "Hill 2 · Round 1 of")
     expect shows_all(first, ["[Alder Well]", "You carry"])
   })
@@ -773,16 +617,15 @@ test "moving on to a hill that was started again opens its new game" with scenar
 test "a finished game isn't started again until its cave is saved, and then only on a new yes"
     with scenarios {
   on_machine(() => {
-    write_file(first_file, json.encode(bots.about_to_win()))
     set_disk_fault(:full)
-    process = launch("Not saved")
+    process = launch("Not saved", save: json.encode(bots.about_to_win()))
     process.type_text("ry")
     scenarios.wait(1s)
     expect shows_all(process, ["Mill Rising runs!", "Not saved"])
     set_disk_fault(:ok)
-    press(process, "", "Your cave is saved")
+    wait_for(process, "Your cave is saved")
     press(process, "ry", "Which spring")
-    expect saved_game().outcome() == :won and read_file("caves/hill-1.txt") is not none
+    expect saved_game().outcome() == :won and read_file(first_picture) is not none
   })
 }
 
@@ -795,7 +638,7 @@ test "on a full disk an unfinished game is started again, and the hill's game is
   )
   is_quitting = each(false, true)
   on_machine(() => {
-    process = launch_round_2()
+    process = launch("Round 2 of", save: after_round_1)
     set_disk_fault(:full)
     press(process, "\try", "Which spring")
     press(process, keys, "Not saved")
@@ -818,10 +661,8 @@ test "a failing disk and a power cut while starting again lose no final cave" wi
   var won = copy ending
   won.tick()
   on_machine(() => {
-    write_file(first_file, json.encode(ending))
     set_disk_fault(:full)
-    process = start_command("", has_terminal: true)
-    expect shows_soon(process, "Not saved")
+    process = launch("Not saved", save: json.encode(ending))
     set_disk_fault(:error_after(syncs), optional: true)
     process.type_text("rya\r")
     scenarios.wait(600ms)
@@ -833,27 +674,9 @@ test "a failing disk and a power cut while starting again lose no final cave" wi
     scenarios.wait(1s)
     is_new_game = shows_all(again, ["[Alder Well]", "You carry 5 acid"])
     expect is_new_game or (not is_new_game_saved and shows_all(again, ["Mill Rising runs!"]))
-    saved = read_file("caves/hill-1.txt") else panic("there's no picture")
+    saved = read_file(first_picture) else panic("there's no picture")
     expect saved_game() == won and is_picture_of(saved, won.rock())
   })
-}
-
-const first_picture = "caves/hill-1.txt"
-
-fn launch_finished() -> HostProcess {
-  write_file(first_file, old_finished)
-  write_file(first_picture, old_picture)
-  launch("Your cave is saved")
-}
-
-fn expect_failed_exit(process: HostProcess, code: Int = 1) {
-  expect process.wait_for_exit(1s) == code and process.terminal_output().contains("can't save")
-}
-
-fn game_after(rounds: Int, spring: Spring) -> Game {
-  var game = Game(1, spring)
-  for _ in 0..rounds { bots.play_round(edit game, :aimless) }
-  game
 }
 
 test "starting again leaves a game 2 that was copied in, and saves once that's moved"
@@ -861,18 +684,18 @@ test "starting again leaves a game 2 that was copied in, and saves once that's m
   (keys_before, keys_after) = each(("", "ry\r"), ("ry", "\r"))
   is_quitting = each(true, false)
   on_machine(() => {
-    process = launch_finished()
+    process = launch("Your cave is saved", save: old_finished, picture: old_picture)
     process.type_text(keys_before)
     scenarios.wait(1s)
     write_file(second_file, old_after_round_1)
     process.type_text(keys_after)
     scenarios.wait(1s)
-    expect read_file(second_file) == old_after_round_1.utf8()
+    expect read_file(second_file) == old_after_round_1
     expect shows_all(process, ["Round 1 of", "[Alder Well]", "Not saved"])
     if is_quitting {
       process.type_text("q")
       expect_failed_exit(process)
-      expect read_file(second_file) == old_after_round_1.utf8()
+      expect read_file(second_file) == old_after_round_1
     } else {
       remove_file(second_file)
       scenarios.wait(1s)
@@ -888,15 +711,14 @@ test "a game that's copied in before the first spring is chosen isn't saved over
     write_file(first_file, old_after_round_1)
     process.type_text("\x1b[D\rq")
     expect_failed_exit(process)
-    expect read_file(first_file) == old_after_round_1.utf8()
+    expect read_file(first_file) == old_after_round_1
   })
 }
 
 test "a game that's copied over the one being played isn't saved over" with scenarios {
   other = json.encode(game_after(each(0, 1), :east))
   on_machine(() => {
-    write_file(first_file, old_after_round_1)
-    process = launch("Round 2 of")
+    process = launch("Round 2 of", save: old_after_round_1)
     write_file(first_file, other)
     play_round(process, 2)
     scenarios.wait(1s)
@@ -918,29 +740,9 @@ type Event =
 type Events = List<Event> where it.size <= 5
 
 table Place | file: Str {
-  first     | "caves/hill-1.json"
-  second    | "caves/hill-1-game-2.json"
+  first     | first_file
+  second    | second_file
 }
-
-// Games that the player can't reach in a few keys. One is for the player's own spring.
-type Stranger = unfinished | same_spring | mid_race | finished
-
-const strangers: List<Text> = [
-  json.encode(game_after(1, :east)),
-  json.encode(game_after(3, :middle)),
-  json.encode(about_to_end_round(4)),
-  json.encode(bots.played_out(1, :east, :aimless)),
-]
-
-type Start = empty | between_rounds | ending_a_round | ending_the_game | finished
-
-const starts: List<Text?> = [
-  none,
-  json.encode(game_after(1, :middle)),
-  json.encode(about_to_end_round(2)),
-  json.encode(bots.about_to_win()),
-  json.encode(bots.played_out(1, :west, :idle)),
-]
 
 test "whatever is played, a game that this run never opened or wrote stays as it is" (
   before: Events,
@@ -951,9 +753,7 @@ test "whatever is played, a game that this run never opened or wrote stays as it
   ending: List<Event> = each([Event.enter], [:restart, :enter])
   events = before + [:copy_in(each(Place.all), other)] + after + ending
   on_machine(() => {
-    if starts[Int(start)] is some(game) { write_file(first_file, game) }
-    process = start_command("", has_terminal: true)
-    expect shows_soon(process, "Hill 1")
+    process = launch("Hill 1", save: start.save)
     var copied = Map<Text, Text>()
     for event in events {
       match event {
@@ -965,8 +765,8 @@ test "whatever is played, a game that this run never opened or wrote stays as it
         :fill_disk => set_disk_fault(:full, optional: true)
         :mend_disk => set_disk_fault(:ok)
         :copy_in(place, stranger) => {
-          write_file(place.file, strangers[Int(stranger)])
-          copied[place.file] = strangers[Int(stranger)]
+          write_file(place.file, stranger.save)
+          copied[place.file] = stranger.save
         }
         :remove(place) => {
           remove_file(place.file)
@@ -986,8 +786,7 @@ test "whatever is played, a game that this run never opened or wrote stays as it
 test "a write that was reported as failed is still this run's to replace" with scenarios {
   syncs = each(0..3)
   on_machine(() => {
-    write_file(first_file, old_after_round_1)
-    process = launch("Round 2 of")
+    process = launch("Round 2 of", save: old_after_round_1)
     set_disk_fault(:error_after(syncs), optional: true)
     process.type_text("\trya\r")
     scenarios.wait(1s)
@@ -1001,8 +800,7 @@ test "a write that was reported as failed is still this run's to replace" with s
 
 test "a round that this run opened is replaced if it's put back" with scenarios {
   on_machine(() => {
-    write_file(first_file, old_after_round_1)
-    process = launch("Round 2 of")
+    process = launch("Round 2 of", save: old_after_round_1)
     play_round(process, 2)
     scenarios.wait(1s)
     write_file(first_file, old_after_round_1)
@@ -1015,9 +813,7 @@ test "a round that this run opened is replaced if it's put back" with scenarios 
 test "a signal at any point in a slow save leaves the round saved" with scenarios {
   delay = each(0..10) * 100ms
   on_machine(() => {
-    write_file(first_file, json.encode(about_to_end_round(1)))
-    process = start_command("", has_terminal: true)
-    expect shows_soon(process, "Hill 1")
+    process = launch("Hill 1", save: json.encode(about_to_end_round(1)))
     set_disk_fault(:slow(200ms))
     scenarios.wait(60ms)
     process.type_text("\t")
@@ -1029,11 +825,10 @@ test "a signal at any point in a slow save leaves the round saved" with scenario
 }
 
 test "a game that's copied in while a slow disk is writing mine isn't saved over" with scenarios {
-  has_save = each(true, false)
-  other = strangers[Int(Stranger.unfinished)]
+  save = each(some(old_after_round_1), none)
+  other = Stranger.unfinished.save
   on_machine(() => {
-    if has_save { write_file(first_file, old_after_round_1) }
-    process = launch("Hill 1")
+    process = launch("Hill 1", save)
     set_disk_fault(:slow(200ms))
     process.type_text("\rq")
     scenarios.wait(100ms)
@@ -1062,13 +857,13 @@ fn exit_by(process: HostProcess, exit: Exit) {
 fn has_finished_cave() -> Bool {
   read_file(first_file) is not none
     and saved_game() == json.decode_saved<Game>(old_finished)
-    and read_file(first_picture) == old_picture.utf8()
+    and read_file(first_picture) == old_picture
 }
 
 test "a finished game that was deleted is put back on leaving it" with scenarios {
   keys = each("q", "n", "ry", "")
   on_machine(() => {
-    process = launch_finished()
+    process = launch("Your cave is saved", save: old_finished, picture: old_picture)
     for file in [first_file, first_picture] { remove_file(file) }
     if keys.is_empty() { process.signal(:term) } else { process.type_text(keys) }
     scenarios.wait(1s)
@@ -1080,7 +875,7 @@ test "a finished game that was deleted is put back on leaving it" with scenarios
 test "if only the save or only the picture was deleted, the other is untouched" with scenarios {
   (gone, kept) = each((first_file, first_picture), (first_picture, first_file))
   on_machine(() => {
-    process = launch_finished()
+    process = launch("Your cave is saved", save: old_finished, picture: old_picture)
     before = read_file(kept)
     remove_file(gone)
     quit(process)
@@ -1092,7 +887,7 @@ test "if only the save or only the picture was deleted, the other is untouched" 
 test "a finished game that can't be put back isn't left, or called saved" with scenarios {
   (keys, next) = each(("ry", "Which spring"), ("n", "Hill 2"))
   on_machine(() => {
-    process = launch_finished()
+    process = launch("Your cave is saved", save: old_finished, picture: old_picture)
     for file in [first_file, first_picture] { remove_file(file) }
     set_disk_fault(:full)
     press(process, keys, "Not saved")
@@ -1105,14 +900,9 @@ test "a finished game that can't be put back isn't left, or called saved" with s
   })
 }
 
-fn remove_folder() {
-  scenarios.main_host().run_function(() => io.remove_tree("caves"))
-}
-
 test "quitting puts a missing save back, even if nothing was played" with scenarios {
   on_machine(() => {
-    write_file(first_file, old_after_round_1)
-    process = launch("Round 2 of")
+    process = launch("Round 2 of", save: old_after_round_1)
     remove_file(first_file)
     quit(process)
     expect shows_all(launch("Round 2 of"), ["31% ·", "38% ·", "32% ·"])
@@ -1121,10 +911,9 @@ test "quitting puts a missing save back, even if nothing was played" with scenar
 
 test "quitting says that it can't save if the save was cut short, or the folder has gone"
     with scenarios {
-  left = each(old_after_round_1[..100].utf8(), none)
+  left = each(Text(old_after_round_1[..100]), none)
   on_machine(() => {
-    write_file(first_file, old_after_round_1)
-    process = launch("Round 2 of")
+    process = launch("Round 2 of", save: old_after_round_1)
     if left is some(part) { write_file(first_file, part) } else { remove_folder() }
     process.type_text("q")
     expect_failed_exit(process)
@@ -1138,7 +927,7 @@ fn suffer(mishap: Mishap) {
   if mishap is :save_gone | :both_gone { remove_file(first_file) }
   if mishap is :picture_gone | :both_gone { remove_file(first_picture) }
   if mishap is :cut_short { write_file(first_file, old_finished[..100]) }
-  if mishap is :replaced { write_file(first_file, strangers[Int(Stranger.unfinished)]) }
+  if mishap is :replaced { write_file(first_file, Stranger.unfinished.save) }
   if mishap is :folder_gone { remove_folder() }
 }
 
@@ -1152,9 +941,7 @@ test "however the program ends, the hill's game is on the disk or it says that i
   is_intact = mishap is :nothing or (mishap is :picture_gone and not is_finished)
   can_save = is_intact or (mishap is :save_gone | :picture_gone | :both_gone and not is_full)
   on_machine(() => {
-    write_file(first_file, file)
-    if is_finished { write_file(first_picture, old_picture) }
-    process = launch("Hill 1")
+    process = launch("Hill 1", save: file, picture: if is_finished { old_picture } else { none })
     process.type_text(keys)
     scenarios.wait(100ms)
     suffer(mishap)
@@ -1177,39 +964,37 @@ test "a cave is put back beside a later game, or over an earlier round of its ow
   is_rolled_back = each(false, true)
   ending = json.encode(bots.about_to_win())
   on_machine(() => {
-    write_file(first_file, ending)
-    process = launch("Your cave is saved")
+    process = launch("Your cave is saved", save: ending)
     finished = read_file(first_file)
     if is_rolled_back { write_file(first_file, ending) } else { remove_file(first_file) }
     write_file(second_file, old_after_round_1)
     quit(process)
-    expect read_file(first_file) == finished and read_file(second_file) == old_after_round_1.utf8()
+    expect read_file(first_file) == finished and read_file(second_file) == old_after_round_1
   })
 }
 
 test "a picture that turns up before a game's result is saved is still in its way" with scenarios {
   on_machine(() => {
-    write_file(first_file, json.encode(bots.about_to_win()))
     set_disk_fault(:full)
-    process = launch("Not saved")
+    process = launch("Not saved", save: json.encode(bots.about_to_win()))
     write_file(first_picture, "my cave")
     set_disk_fault(:ok)
-    press(process, "", "hill-1.txt has no finished game")
+    wait_for(process, "hill-1.txt has no finished game")
     remove_file(first_picture)
-    press(process, "", "Your cave is saved")
+    wait_for(process, "Your cave is saved")
   })
 }
 
 test "a cave that I put back myself counts as saved, while the disk is still full" with scenarios {
   gone = each(Mishap.save_gone, :picture_gone, :both_gone)
   on_machine(() => {
-    process = launch_finished()
+    process = launch("Your cave is saved", save: old_finished, picture: old_picture)
     suffer(gone)
     set_disk_fault(:full)
     press(process, "n", "Not saved")
     write_file(first_file, old_finished)
     write_file(first_picture, old_picture)
-    press(process, "", "Your cave is saved")
+    wait_for(process, "Your cave is saved")
     quit(process)
   })
 }
@@ -1218,8 +1003,7 @@ test "a cave that's put back on a failing disk survives a power cut once it's ca
     with scenarios {
   (gone, syncs) = (each(Mishap.save_gone, :picture_gone, :both_gone), each(0..6))
   on_machine(() => {
-    write_file(first_file, old_finished)
-    process = launch("Your cave is saved")
+    process = launch("Your cave is saved", save: old_finished)
     scenarios.main_host().run_function(() => {
       if gone is not :picture_gone { io.remove(first_file) }
       if gone is not :save_gone { io.remove(first_picture) }
@@ -1244,23 +1028,13 @@ table Milestone | start: Start     | keys: Str | shown: Str {
 
 // Returns within 10 ms of its being shown.
 fn reach(milestone: Milestone, is_disk_full: Bool = false) -> HostProcess {
-  write_file(first_file, starts[Int(milestone.start)] else panic("it starts from a save"))
-  process = start_command("", has_terminal: true)
-  expect shows_soon(process, "Hill 1")
-  if milestone is :second_game { expect shows_soon(process, "Your cave is saved") }
+  process = launch("Hill 1", save: milestone.start.save)
+  if milestone is :second_game { wait_for(process, "Your cave is saved") }
   if is_disk_full { set_disk_fault(:full, optional: true) }
   process.type_text(milestone.keys)
   scenarios.wait(10ms)
-  expect shows_soon(process, milestone.shown)
+  wait_for(process, milestone.shown)
   process
-}
-
-// A simulated program can't stop itself, so this does that for it. test/run.stet has the real
-// thing.
-fn suspend(process: HostProcess) {
-  process.type_text("\x1a")
-  scenarios.wait(10ms)
-  process.signal(:stop)
 }
 
 // Kills the program two seconds from now, and starts it again.
@@ -1315,8 +1089,7 @@ test "\"Can't move on\" hides nothing, and goes five seconds after the last n" w
   (presses, meanwhile) = (each(1, 2), each("", "r"))
   on_machine(() => {
     write_file("caves/hill-2.json", "\{")
-    write_file(first_file, old_finished)
-    process = launch("Your cave is saved", "--hill 1")
+    process = launch("Your cave is saved", save: old_finished, arguments: "--hill 1")
     for _ in 0..presses {
       process.type_text("n")
       scenarios.wait(4s)
@@ -1337,9 +1110,8 @@ test "\"Can't move on\" hides nothing, and goes five seconds after the last n" w
 
 test "\"Not saved\" hides nothing, and stays until a save works" with scenarios {
   on_machine(() => {
-    write_file(first_file, old_after_round_1)
     set_disk_fault(:full)
-    process = launch("Round 2 of")
+    process = launch("Round 2 of", save: old_after_round_1)
     keys = Text(screen_text(process).lines()[23])
     play_round(process, 2)
     scenarios.wait(10s)
@@ -1358,7 +1130,7 @@ test "\"Not saved\" hides nothing, and stays until a save works" with scenarios 
 
 test "n does nothing under the help, but moves on while the window is too small" with scenarios {
   on_machine(() => {
-    process = launch_finished()
+    process = launch("Your cave is saved", save: old_finished, picture: old_picture)
     result = screen_text(process)
     process.type_text("pn")
     scenarios.wait(1s)
@@ -1367,20 +1139,20 @@ test "n does nothing under the help, but moves on while the window is too small"
     scenarios.wait(1s)
     expect screen_text(process) == result
     process.resize(70, 20)
-    press(process, "", "waiting for a window")
+    wait_for(process, "waiting for a window")
     process.type_text("n")
     scenarios.wait(1s)
     process.resize(80, 24)
-    press(process, "", "Which spring")
+    wait_for(process, "Which spring")
     expect screen_text(process).contains("Hill 2")
-    expect read_file(first_file) == old_finished.utf8()
-    expect read_file(first_picture) == old_picture.utf8()
+    expect read_file(first_file) == old_finished
+    expect read_file(first_picture) == old_picture
   })
 }
 
 test "capital letters do nothing, even at the question" with scenarios {
   on_machine(() => {
-    process = launch_finished()
+    process = launch("Your cave is saved", save: old_finished, picture: old_picture)
     result = screen_text(process)
     for key in ["N", "R", "P", "Q"] {
       process.type_text(key)
@@ -1398,29 +1170,20 @@ test "capital letters do nothing, even at the question" with scenarios {
 
 test "the question says what will become of the old game" with scenarios {
   on_machine(() => {
-    finished = launch_finished()
+    finished = launch("Your cave is saved", save: old_finished, picture: old_picture)
     press(finished, "r", "Your finished cave will be kept.")
     quit(finished)
     remove_file(first_picture)
-    write_file(first_file, old_after_round_1)
-    press(launch("Round 2 of"), "r", "The new game will replace this one.")
+    press(launch("Round 2 of", save: old_after_round_1), "r", "The new game will replace this one.")
   })
-}
-
-// Returns the line below the springs, with one space between its words.
-fn status_line(process: HostProcess) -> Text {
-  screen_text(process).lines()[22].words().list().join(" ")
 }
 
 test "Space stops at a crack that's 9 wide, and says to save the acid" with scenarios {
   on_machine(() => {
-    write_file(first_file, old_after_round_1)
-    process = launch("Round 2 of")
-    process.type_text("\r\x1b[C      ")
-    expect shows_soon(process, "This crack is 9 wide.")
+    process = launch("Round 2 of", save: old_after_round_1)
+    press(process, "\r\x1b[C      ", "This crack is 9 wide.")
     expect status_line(process) == "Acid ●······ This crack is 9 wide."
-    process.type_text(" ")
-    expect shows_soon(process, "wide open")
+    press(process, " ", "wide open")
     expect status_line(process)
       == "Acid ●······ This crack is 9 wide. This passage is wide open. Save your acid."
   })
@@ -1440,20 +1203,19 @@ test "while a rival is still falling, the player is told where they came out" wi
     process = launch("Which spring")
     press(process, "\r\r", "At the sinkhole.")
     for key in "dsasdas".chars {
-      while not screen_text(process).contains("Choose a turn!") { scenarios.wait(50ms) }
+      wait_for(process, "Choose a turn!", limit: 3s)
       process.type_text("{key}")
       scenarios.wait(500ms)
     }
 
-    expect shows_soon(process, "Out at")
+    wait_for(process, "Out at")
     expect status_line(process) == "Acid ●●●●●·· Out at Mill Rising."
   })
 }
 
 test "Ctrl-Z in mid-race saves the race as it stands" with scenarios {
   on_machine(() => {
-    write_file(first_file, old_after_round_1)
-    process = launch("Round 2 of")
+    process = launch("Round 2 of", save: old_after_round_1)
     process.type_text("\r\x1b[C  ")
     suspend(process)
     process.signal(:kill)
@@ -1464,8 +1226,7 @@ test "Ctrl-Z in mid-race saves the race as it stands" with scenarios {
 
 test "a round from before this run isn't replaced if it's put back" with scenarios {
   on_machine(() => {
-    write_file(first_file, old_after_round_1)
-    earlier = launch("Round 2 of")
+    earlier = launch("Round 2 of", save: old_after_round_1)
     play_round(earlier, 2)
     quit(earlier)
     process = launch("Round 3 of")
@@ -1474,7 +1235,7 @@ test "a round from before this run isn't replaced if it's put back" with scenari
     expect_failed_exit(process)
     expect process.terminal_output()
       .contains("can't save the game: hill-1.json now holds another game")
-    expect read_file(first_file) == old_after_round_1.utf8()
+    expect read_file(first_file) == old_after_round_1
   })
 }
 
@@ -1505,21 +1266,18 @@ test "a save can't be a link" with scenarios {
 
 test "a folder that's deleted can't be saved to, even if a copy takes its place" with scenarios {
   on_machine(() => {
-    write_file(first_file, old_after_round_1)
-    process = launch("Round 2 of")
+    process = launch("Round 2 of", save: old_after_round_1)
     remove_folder()
     write_file(first_file, old_after_round_1)
     process.type_text("\tq")
     expect_failed_exit(process)
-    expect read_file(first_file) == old_after_round_1.utf8()
+    expect read_file(first_file) == old_after_round_1
   })
 }
 
 test "even an empty file passes for a cave's picture, and is left as it is" with scenarios {
   on_machine(() => {
-    write_file(first_file, old_finished)
-    write_file(first_picture, "")
-    quit(launch("Your cave is saved"))
+    quit(launch("Your cave is saved", save: old_finished, picture: ""))
     expect read_file(first_picture) == ""
   })
 }
