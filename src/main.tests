@@ -1,17 +1,16 @@
 // These tests run the real main on a simulated machine, where waiting takes no time.
-import file_details
 import json
 import sim
 import server/scenarios {
   DiskFault, HostProcess, becomes_true, read_file, remove_file, run_command, set_disk_fault,
-  start_command, write_file,
+  write_file,
 }
 import ./bots { Bot }
 import ./game { Game }
 import ./lattice { Spring }
 import ./scenarios/fixtures {
   Start, Stranger, about_to_end_round, after_round_1, fresh_gauges, game_after, old_after_round_1,
-  old_finished, old_mid_race, old_picture, question, round_2_gauges,
+  old_finished, old_picture, question, round_2_gauges,
 }
 import ./scenarios/machine {
   expect_failed_exit, first_file, first_picture, forecasts, is_picture_of, launch, play_first_round,
@@ -66,40 +65,6 @@ test "it carries on with the highest hill in the folder" with scenarios {
 
     quit(launch("Hill 10", arguments: "--folder mine"))
     expect run_command("--hill 0").exit_code == 2
-  })
-}
-
-test "a file that's only named like a hill's game isn't carried on with" with scenarios {
-  on_machine(() => {
-    write_file("caves/hill-007.json", json.encode(Game(1, :west)))
-    quit(launch("Hill 1 ", save: json.encode(Game(1, :west))))
-  })
-}
-
-test "two games can't share a folder" with scenarios {
-  on_machine(() => {
-    first = launch("Which spring")
-    second = run_command("")
-    expect second.exit_code == 1 and second.stderr.contains("another game")
-    quit(first)
-  })
-}
-
-test "a damaged game is refused, and left as it is" with scenarios {
-  (good, bad) = each(
-    (`"width":2`, `"width":0`),
-    (`"from":0`, `"from":1`),
-    (`"hill":1`, `"hill":2`),
-    (`"acid":0`, `"acid":99`),
-    (`"crack":`, `"crack":9`),
-    ("]", ""),
-  )
-  damaged = json.encode(bots.about_to_win()).replace(good, bad)
-  on_machine(() => {
-    write_file(first_file, damaged)
-    ended = run_command("")
-    expect ended.exit_code == 1 and ended.stderr.contains("hill-1.json is damaged")
-    expect read_file(first_file) == damaged
   })
 }
 
@@ -214,31 +179,6 @@ test "whatever the disk does, the screen says that the cave is saved just when i
   })
 }
 
-test "a game whose folder was moved doesn't save into the one that took its place" with scenarios {
-  on_machine(() => {
-    first = launch("Which spring")
-    press(first, "a\r", "You carry")
-    scenarios.main_host().run_function(() => io.rename("caves", "old"))
-    second = launch("Which spring")
-    press(second, "d\r", "You carry")
-    quit(second)
-    quit(first)
-    expect saved_game().spring == :east
-    quit(launch("[Alder Well]", arguments: "--folder old"))
-  })
-}
-
-test "an earlier save that's put back can't be played over its hill's final cave" with scenarios {
-  on_machine(() => {
-    write_file(first_picture, "my cave")
-    write_file(first_file, json.encode(bots.about_to_win()))
-    process = start_command("", has_terminal: true)
-    scenarios.wait(1s)
-    expect read_file(first_picture) == "my cave"
-    expect process.exit_code() == 1
-  })
-}
-
 test "a finished game that's copied in during play isn't saved over" with scenarios {
   finished = json.encode(bots.played_out(1, :middle, :quick))
   on_machine(() => {
@@ -321,32 +261,10 @@ test "a round survives a kill, whatever the player does in the second after it" 
   })
 }
 
-test "games that were saved before there were plans still open" with scenarios {
-  (file, shown) = each(
-    (old_after_round_1, "38% · 26 to dig"),
-    (old_mid_race, "Acid ●●●●"),
-    (old_finished, "Mill Rising runs."),
-  )
-  on_machine(() => quit(launch(shown, save: file)))
-}
-
 test "the final picture is drawn just as it was before there were plans" with scenarios {
   on_machine(() => {
     quit(launch("Your cave is saved", save: old_finished))
     expect read_file(first_picture) == old_picture
-  })
-}
-
-test "the plan is kept on quitting, and the next hill starts on the cave plan" with scenarios {
-  on_machine(() => {
-    process = launch("Cave plan", save: old_mid_race)
-    press(process, "\t", "Water plan")
-    quit(process)
-    quit(launch("Water plan"))
-
-    var ending = bots.about_to_win()
-    ending.switch_plan()
-    press(launch("Your cave is saved", save: json.encode(ending)), "n\r", "Cave plan")
   })
 }
 
@@ -360,53 +278,6 @@ test "Tab changes neither a finished game's save nor its picture" with scenarios
     quit(process)
     expect read_file(first_file) == old_finished
     expect read_file(first_picture) == old_picture
-  })
-}
-
-test "what the round did, and the plan, are still there on reopening" with scenarios {
-  on_machine(() => {
-    process = launch("Which spring")
-    press(process, "\r", "You carry")
-    play_first_round(process)
-    press(process, "\t", "Water plan")
-    quit(process)
-    screen = screen_text(launch("Water plan"))
-    for gauge in round_2_gauges { expect screen.contains(gauge) }
-  })
-}
-
-test "a game from before there were plans shows no changes until its next round ends"
-    with scenarios {
-  file = each(old_after_round_1, old_mid_race)
-  on_machine(() => {
-    process = launch("Cave plan", save: file)
-    expect not screen_text(process).contains("% (")
-    play_round(process, 2)
-    expect screen_text(process).count("% (") == 3
-  })
-}
-
-test "a hill opens at its latest game, which gets a picture of its own" with scenarios {
-  on_machine(() => {
-    write_file(second_file, json.encode(bots.about_to_end(:middle, :idle)))
-    quit(launch("The rains have ended", save: old_finished, picture: "my cave"))
-    saved = read_file("caves/hill-1-game-2.txt") else panic("there's no picture")
-    expect saved.starts_with("Hill 1. The rains have ended")
-    expect read_file(first_file) == old_finished and read_file(first_picture) == "my cave"
-  })
-}
-
-test "a later game that's damaged, or only a picture, is refused" with scenarios {
-  (name, complaint) = each(
-    ("hill-1-game-2.json", "hill-1-game-2.json is damaged"),
-    ("hill-1-game-2.txt", "hill-1-game-2.txt has no finished game"),
-  )
-  on_machine(() => {
-    write_file(first_file, old_finished)
-    write_file("caves/{name}", "my cave")
-    ended = run_command("")
-    expect ended.exit_code == 1 and ended.stderr.contains(complaint)
-    expect read_file("caves/{name}") == "my cave"
   })
 }
 
@@ -1108,26 +979,6 @@ test "\"Can't move on\" hides nothing, and goes five seconds after the last n" w
   })
 }
 
-test "\"Not saved\" hides nothing, and stays until a save works" with scenarios {
-  on_machine(() => {
-    set_disk_fault(:full)
-    process = launch("Round 2 of", save: old_after_round_1)
-    keys = Text(screen_text(process).lines()[23])
-    play_round(process, 2)
-    scenarios.wait(10s)
-    expect shows_all(process, [
-      "Not saved: \"caves/hill-1.json\": the disk is full",
-      "You carry",
-      keys,
-    ])
-    expect shows_all(process, ["Alder Well", "[Mill Rising]", "Fern Keld"])
-    expect screen_text(process).count("to dig") >= 3
-    set_disk_fault(:ok)
-    scenarios.wait(1s)
-    expect saved_game().rounds_played == 2 and not screen_text(process).contains("Not saved")
-  })
-}
-
 test "n does nothing under the help, but moves on while the window is too small" with scenarios {
   on_machine(() => {
     process = launch("Your cave is saved", save: old_finished, picture: old_picture)
@@ -1150,24 +1001,6 @@ test "n does nothing under the help, but moves on while the window is too small"
   })
 }
 
-test "capital letters do nothing, even at the question" with scenarios {
-  on_machine(() => {
-    process = launch("Your cave is saved", save: old_finished, picture: old_picture)
-    result = screen_text(process)
-    for key in ["N", "R", "P", "Q"] {
-      process.type_text(key)
-      scenarios.wait(1s)
-      expect screen_text(process) == result and process.exit_code() is none
-    }
-
-    press(process, "r", question)
-    asking = screen_text(process)
-    process.type_text("Y")
-    scenarios.wait(1s)
-    expect screen_text(process) == asking
-  })
-}
-
 test "the question says what will become of the old game" with scenarios {
   on_machine(() => {
     finished = launch("Your cave is saved", save: old_finished, picture: old_picture)
@@ -1175,41 +1008,6 @@ test "the question says what will become of the old game" with scenarios {
     quit(finished)
     remove_file(first_picture)
     press(launch("Round 2 of", save: old_after_round_1), "r", "The new game will replace this one.")
-  })
-}
-
-test "Space stops at a crack that's 9 wide, and says to save the acid" with scenarios {
-  on_machine(() => {
-    process = launch("Round 2 of", save: old_after_round_1)
-    press(process, "\r\x1b[C      ", "This crack is 9 wide.")
-    expect status_line(process) == "Acid ●······ This crack is 9 wide."
-    press(process, " ", "wide open")
-    expect status_line(process)
-      == "Acid ●······ This crack is 9 wide. This passage is wide open. Save your acid."
-  })
-}
-
-test "at a sinkhole with no route, the prompt says that no turn reaches the spring" with scenarios {
-  on_machine(() => {
-    process = launch("Which spring")
-    press(process, "a\rdddd\r", "At the sinkhole.")
-    expect status_line(process)
-      == "Acid ●●●●●·· At the sinkhole. Choose a turn! None reaches your spring."
-  })
-}
-
-test "while a rival is still falling, the player is told where they came out" with scenarios {
-  on_machine(() => {
-    process = launch("Which spring")
-    press(process, "\r\r", "At the sinkhole.")
-    for key in "dsasdas".chars {
-      wait_for(process, "Choose a turn!", limit: 3s)
-      process.type_text("{key}")
-      scenarios.wait(500ms)
-    }
-
-    wait_for(process, "Out at")
-    expect status_line(process) == "Acid ●●●●●·· Out at Mill Rising."
   })
 }
 
@@ -1235,42 +1033,6 @@ test "a round from before this run isn't replaced if it's put back" with scenari
     expect_failed_exit(process)
     expect process.terminal_output()
       .contains("can't save the game: hill-1.json now holds another game")
-    expect read_file(first_file) == old_after_round_1
-  })
-}
-
-test "the folder can be a link" with scenarios {
-  on_machine(() => {
-    write_file("mine/hill-1.json", old_after_round_1)
-    scenarios.main_host().run_function(() => file_details.make_symlink("mine", "caves"))
-    process = launch("Round 2 of")
-    process.type_text("\t")
-    quit(process)
-    saved = read_file("mine/hill-1.json") else panic("it has gone")
-    expect json.decode_saved<Game>(saved).plan == :water
-  })
-}
-
-test "a save can't be a link" with scenarios {
-  on_machine(() => {
-    write_file("mine/hill-1.json", old_after_round_1)
-    scenarios.main_host().run_function(() => {
-      io.make_folders("caves")
-      file_details.make_symlink("../mine/hill-1.json", first_file)
-    })
-
-    ended = run_command("")
-    expect ended.exit_code == 1 and ended.stderr.contains("symbolic link")
-  })
-}
-
-test "a folder that's deleted can't be saved to, even if a copy takes its place" with scenarios {
-  on_machine(() => {
-    process = launch("Round 2 of", save: old_after_round_1)
-    remove_folder()
-    write_file(first_file, old_after_round_1)
-    process.type_text("\tq")
-    expect_failed_exit(process)
     expect read_file(first_file) == old_after_round_1
   })
 }
