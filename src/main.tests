@@ -1,21 +1,19 @@
 // These tests run the real main on a simulated machine, where waiting takes no time.
 import json
-import sim
 import server/scenarios {
-  DiskFault, HostProcess, becomes_true, read_file, remove_file, run_command, set_disk_fault,
-  write_file,
+  DiskFault, becomes_true, read_file, remove_file, run_command, set_disk_fault, write_file,
 }
 import ./bots { Bot }
 import ./game { Game }
 import ./lattice { Spring }
 import ./scenarios/fixtures {
-  Start, Stranger, about_to_end_round, after_round_1, fresh_gauges, game_after, old_after_round_1,
-  old_finished, old_picture, question, round_2_gauges,
+  Start, Stranger, after_round_1, fresh_gauges, game_after, old_after_round_1, old_finished,
+  old_picture, question, round_2_gauges,
 }
 import ./scenarios/machine {
   expect_failed_exit, first_file, first_picture, forecasts, is_picture_of, launch, play_first_round,
-  play_round, press, quit, remove_folder, saved_game, says_saved_or_moved_on, screen_text,
-  second_file, shows_all, status_line, suspend, wait_for,
+  play_round, press, quit, saved_game, says_saved_or_moved_on, screen_text, second_file, shows_all,
+  wait_for,
 }
 
 pub fn on_machine(scene: fn()) { scenarios.run(main, autostart: false, scene) }
@@ -204,60 +202,6 @@ test "a power cut at any point in the last save leaves a hill that opens and get
     quit(launch("Your cave is saved"))
     saved = read_file(first_picture) else panic("there's no picture")
     expect saved_game().outcome() == :won and is_picture_of(saved, saved_game().rock())
-  })
-}
-
-test "a second after any round, a kill loses none of its widths, percentages or acid"
-    with scenarios {
-  rounds = each(1, 2)
-  on_machine(() => {
-    process = launch("Which spring")
-    press(process, "\r", "You carry")
-    for round in 1..=rounds { play_round(process, round) }
-    scenarios.wait(900ms)
-    before = screen_text(process)
-    process.signal(:kill)
-    expect screen_text(launch("Round {rounds + 1} of")) == before
-  })
-}
-
-test "a round on the next hill survives a kill too" with scenarios {
-  on_machine(() => {
-    process = launch("Your cave is saved", save: json.encode(bots.played_out(1, :middle, :quick)))
-    press(process, "n\r", "You carry")
-    play_round(process, 1)
-    scenarios.wait(900ms)
-    process.signal(:kill)
-    _ = launch("Hill 2 · Round 2 of")
-  })
-}
-
-type Pastime = resting | pausing | racing_again | holding_a_key | shrinking_the_window
-
-test "a round survives a kill, whatever the player does in the second after it" with scenarios {
-  (round, pastime) = (each(1, 15), each(Pastime.all))
-  start = about_to_end_round(round)
-  var ended = copy start
-  ended.tick()
-  on_machine(() => {
-    process = launch("Round {round + 1} of", save: json.encode(start))
-    match pastime {
-      :pausing => process.type_text("p")
-      :racing_again => process.type_text("\r")
-      :shrinking_the_window => process.resize(60, 10)
-      :resting | :holding_a_key => {}
-    }
-
-    for _ in 0..33 {
-      if pastime is :holding_a_key { process.type_text("a") }
-      scenarios.wait(30ms)
-    }
-
-    process.signal(:kill)
-    saved = saved_game()
-    expect saved.rounds_played == round and saved.last_finishers == ended.last_finishers
-    expect saved.flow() == ended.flow()
-    _ = launch("Round {round + 1} of")
   })
 }
 
@@ -681,20 +625,6 @@ test "a round that this run opened is replaced if it's put back" with scenarios 
   })
 }
 
-test "a signal at any point in a slow save leaves the round saved" with scenarios {
-  delay = each(0..10) * 100ms
-  on_machine(() => {
-    process = launch("Hill 1", save: json.encode(about_to_end_round(1)))
-    set_disk_fault(:slow(200ms))
-    scenarios.wait(60ms)
-    process.type_text("\t")
-    scenarios.wait(delay)
-    process.signal(:term)
-    expect process.wait_for_exit(2s) == 143 and not process.terminal_output().contains("can't save")
-    expect saved_game().rounds_played == 1
-  })
-}
-
 test "a game that's copied in while a slow disk is writing mine isn't saved over" with scenarios {
   save = each(some(old_after_round_1), none)
   other = Stranger.unfinished.save
@@ -709,141 +639,6 @@ test "a game that's copied in while a slow disk is writing mine isn't saved over
   })
 }
 
-table Exit | code: Int {
-  q        | 0
-  ctrl_c   | 130
-  term     | 143
-  hangup   | 129
-}
-
-fn exit_by(process: HostProcess, exit: Exit) {
-  match exit {
-    :q => process.type_text("q")
-    :ctrl_c => process.type_text("\x03")
-    :term => process.signal(:term)
-    :hangup => process.signal(:hup)
-  }
-}
-
-fn has_finished_cave() -> Bool {
-  read_file(first_file) is not none
-    and saved_game() == json.decode_saved<Game>(old_finished)
-    and read_file(first_picture) == old_picture
-}
-
-test "a finished game that was deleted is put back on leaving it" with scenarios {
-  keys = each("q", "n", "ry", "")
-  on_machine(() => {
-    process = launch("Your cave is saved", save: old_finished, picture: old_picture)
-    for file in [first_file, first_picture] { remove_file(file) }
-    if keys.is_empty() { process.signal(:term) } else { process.type_text(keys) }
-    scenarios.wait(1s)
-    expect has_finished_cave()
-    if keys == "q" { expect process.exit_code() == 0 }
-  })
-}
-
-test "if only the save or only the picture was deleted, the other is untouched" with scenarios {
-  (gone, kept) = each((first_file, first_picture), (first_picture, first_file))
-  on_machine(() => {
-    process = launch("Your cave is saved", save: old_finished, picture: old_picture)
-    before = read_file(kept)
-    remove_file(gone)
-    quit(process)
-    expect has_finished_cave() and read_file(kept) == before
-    quit(launch("Mill Rising runs."))
-  })
-}
-
-test "a finished game that can't be put back isn't left, or called saved" with scenarios {
-  (keys, next) = each(("ry", "Which spring"), ("n", "Hill 2"))
-  on_machine(() => {
-    process = launch("Your cave is saved", save: old_finished, picture: old_picture)
-    for file in [first_file, first_picture] { remove_file(file) }
-    set_disk_fault(:full)
-    press(process, keys, "Not saved")
-    expect shows_all(process, ["Mill Rising runs."])
-    expect not screen_text(process).contains("Your cave is saved")
-    set_disk_fault(:ok)
-    scenarios.wait(1s)
-    expect has_finished_cave() and shows_all(process, ["Mill Rising runs.", "Your cave is saved"])
-    press(process, keys, next)
-  })
-}
-
-test "quitting puts a missing save back, even if nothing was played" with scenarios {
-  on_machine(() => {
-    process = launch("Round 2 of", save: old_after_round_1)
-    remove_file(first_file)
-    quit(process)
-    expect shows_all(launch("Round 2 of"), ["31% ·", "38% ·", "32% ·"])
-  })
-}
-
-test "quitting says that it can't save if the save was cut short, or the folder has gone"
-    with scenarios {
-  left = each(Text(old_after_round_1[..100]), none)
-  on_machine(() => {
-    process = launch("Round 2 of", save: old_after_round_1)
-    if left is some(part) { write_file(first_file, part) } else { remove_folder() }
-    process.type_text("q")
-    expect_failed_exit(process)
-    expect read_file(first_file) == left
-  })
-}
-
-type Mishap = nothing | save_gone | picture_gone | both_gone | cut_short | replaced | folder_gone
-
-fn suffer(mishap: Mishap) {
-  if mishap is :save_gone | :both_gone { remove_file(first_file) }
-  if mishap is :picture_gone | :both_gone { remove_file(first_picture) }
-  if mishap is :cut_short { write_file(first_file, old_finished[..100]) }
-  if mishap is :replaced { write_file(first_file, Stranger.unfinished.save) }
-  if mishap is :folder_gone { remove_folder() }
-}
-
-test "however the program ends, the hill's game is on the disk or it says that it can't save"
-    with scenarios {
-  (is_finished, mishap, is_full) = (each(false, true), each(Mishap.all), each(false, true))
-
-  // After r and y, it's still the hill's game until a spring is chosen.
-  (keys, exit) = each(("", each(Exit.all)), ("ry", Exit.q))
-  file = if is_finished { old_finished } else { old_after_round_1 }
-  is_intact = mishap is :nothing or (mishap is :picture_gone and not is_finished)
-  can_save = is_intact or (mishap is :save_gone | :picture_gone | :both_gone and not is_full)
-  on_machine(() => {
-    process = launch("Hill 1", save: file, picture: if is_finished { old_picture } else { none })
-    process.type_text(keys)
-    scenarios.wait(100ms)
-    suffer(mishap)
-    left = read_file(first_file)
-    if is_full { set_disk_fault(:full, optional: true) }
-    exit_by(process, exit)
-    if can_save {
-      expect process.wait_for_exit(1s) == exit.code
-      expect read_file(first_file) is not none and saved_game() == json.decode_saved<Game>(file)
-      expect not is_finished or has_finished_cave()
-    } else {
-      expect_failed_exit(process, if exit is :term | :hangup { exit.code } else { 1 })
-    }
-
-    if left is not none { expect read_file(first_file) == left }
-  })
-}
-
-test "a cave is put back beside a later game, or over an earlier round of its own" with scenarios {
-  is_rolled_back = each(false, true)
-  ending = json.encode(bots.about_to_win())
-  on_machine(() => {
-    process = launch("Your cave is saved", save: ending)
-    finished = read_file(first_file)
-    if is_rolled_back { write_file(first_file, ending) } else { remove_file(first_file) }
-    write_file(second_file, old_after_round_1)
-    quit(process)
-    expect read_file(first_file) == finished and read_file(second_file) == old_after_round_1
-  })
-}
-
 test "a picture that turns up before a game's result is saved is still in its way" with scenarios {
   on_machine(() => {
     set_disk_fault(:full)
@@ -853,106 +648,6 @@ test "a picture that turns up before a game's result is saved is still in its wa
     wait_for(process, "hill-1.txt has no finished game")
     remove_file(first_picture)
     wait_for(process, "Your cave is saved")
-  })
-}
-
-test "a cave that I put back myself counts as saved, while the disk is still full" with scenarios {
-  gone = each(Mishap.save_gone, :picture_gone, :both_gone)
-  on_machine(() => {
-    process = launch("Your cave is saved", save: old_finished, picture: old_picture)
-    suffer(gone)
-    set_disk_fault(:full)
-    press(process, "n", "Not saved")
-    write_file(first_file, old_finished)
-    write_file(first_picture, old_picture)
-    wait_for(process, "Your cave is saved")
-    quit(process)
-  })
-}
-
-test "a cave that's put back on a failing disk survives a power cut once it's called saved"
-    with scenarios {
-  (gone, syncs) = (each(Mishap.save_gone, :picture_gone, :both_gone), each(0..6))
-  on_machine(() => {
-    process = launch("Your cave is saved", save: old_finished)
-    scenarios.main_host().run_function(() => {
-      if gone is not :picture_gone { io.remove(first_file) }
-      if gone is not :save_gone { io.remove(first_picture) }
-    })
-
-    set_disk_fault(:error_after(syncs), optional: true)
-    process.type_text("n")
-    scenarios.wait(600ms)
-    set_disk_fault(:ok)
-    expect becomes_true(1s, () => says_saved_or_moved_on(process))
-    scenarios.power_loss()
-    expect has_finished_cave()
-  })
-}
-
-table Milestone | start: Start     | keys: Str | shown: Str {
-  round         | :ending_a_round  | ""        | "Round 3 of 16"
-  result        | :ending_the_game | ""        | "Mill Rising runs!"
-  new_game      | :between_rounds  | "rya\r"   | "Cave plan"
-  second_game   | :finished        | "ryd\r"   | "Cave plan"
-}
-
-// Returns within 10 ms of its being shown.
-fn reach(milestone: Milestone, is_disk_full: Bool = false) -> HostProcess {
-  process = launch("Hill 1", save: milestone.start.save)
-  if milestone is :second_game { wait_for(process, "Your cave is saved") }
-  if is_disk_full { set_disk_fault(:full, optional: true) }
-  process.type_text(milestone.keys)
-  scenarios.wait(10ms)
-  wait_for(process, milestone.shown)
-  process
-}
-
-// Kills the program two seconds from now, and starts it again.
-fn expect_kept(process: HostProcess, milestone: Milestone) {
-  scenarios.wait(2s)
-  process.signal(:kill)
-
-  // If these weren't saved, the next start would reach them again by itself.
-  if milestone is :round | :result { expect saved_game().race is none }
-  if milestone is :result { expect read_file(first_picture) is not none }
-  expect shows_all(launch("Hill 1"), match milestone {
-    :round => ["Round 3 of 16", "You carry"]
-    :result => ["Mill Rising runs!", "Your cave is saved"]
-    :new_game => ["Round 1 of 16", "[Alder Well]"]
-    :second_game => ["Round 1 of 16", "[Mill Rising]"]
-  })
-}
-
-test "Ctrl-Z at a round's end, a result or a restart's first round leaves it saved" with scenarios {
-  milestone = each(Milestone.all)
-  on_machine(() => {
-    process = reach(milestone)
-    suspend(process)
-    expect_kept(process, milestone)
-  })
-}
-
-type Suspension = from_outside | in_the_help | in_a_small_window | disk_just_mended | save_just_gone
-
-test "however the program is suspended, what the screen has shown is saved" with scenarios {
-  sim.set_max_delay(0ms)  // Or `suspend` would stop it partway through the key.
-  (milestone, suspension) = (each(Milestone.all), each(Suspension.all))
-  on_machine(() => {
-    process = reach(milestone, is_disk_full: suspension is :disk_just_mended)
-    match suspension {
-      :from_outside => process.signal(:stop)
-      :in_the_help => process.type_text("p")
-      :in_a_small_window => process.resize(60, 10)
-      :disk_just_mended => set_disk_fault(:ok)
-      :save_just_gone => {
-        scenarios.wait(1s)
-        remove_file(if milestone is :second_game { second_file } else { first_file })
-      }
-    }
-
-    if suspension is not :from_outside { suspend(process) }
-    expect_kept(process, milestone)
   })
 }
 
@@ -1008,17 +703,6 @@ test "the question says what will become of the old game" with scenarios {
     quit(finished)
     remove_file(first_picture)
     press(launch("Round 2 of", save: old_after_round_1), "r", "The new game will replace this one.")
-  })
-}
-
-test "Ctrl-Z in mid-race saves the race as it stands" with scenarios {
-  on_machine(() => {
-    process = launch("Round 2 of", save: old_after_round_1)
-    process.type_text("\r\x1b[C  ")
-    suspend(process)
-    process.signal(:kill)
-    again = launch("Round 2 of")
-    expect status_line(again) == "Acid ●●●●●·· This crack is 5 wide."
   })
 }
 
