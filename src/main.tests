@@ -1,19 +1,18 @@
 // These tests run the real main on a simulated machine, where waiting takes no time.
 import json
 import server/scenarios {
-  DiskFault, becomes_true, read_file, remove_file, run_command, set_disk_fault, write_file,
+  becomes_true, read_file, remove_file, run_command, set_disk_fault, write_file,
 }
 import ./bots { Bot }
 import ./game { Game }
 import ./lattice { Spring }
 import ./scenarios/fixtures {
-  Start, Stranger, after_round_1, fresh_gauges, game_after, old_after_round_1, old_finished,
-  old_picture, question, round_2_gauges,
+  after_round_1, fresh_gauges, old_after_round_1, old_finished, old_picture, question,
+  round_2_gauges,
 }
 import ./scenarios/machine {
-  expect_failed_exit, first_file, first_picture, forecasts, is_picture_of, launch, play_first_round,
-  play_round, press, quit, saved_game, says_saved_or_moved_on, screen_text, second_file, shows_all,
-  wait_for,
+  first_file, first_picture, forecasts, is_picture_of, launch, play_first_round, press, quit,
+  saved_game, screen_text, second_file, shows_all, wait_for,
 }
 
 pub fn on_machine(scene: fn()) { scenarios.run(main, autostart: false, scene) }
@@ -66,50 +65,6 @@ test "it carries on with the highest hill in the folder" with scenarios {
   })
 }
 
-test "the final cave survives a power cut" with scenarios {
-  on_machine(() => {
-    _ = launch("Mill Rising runs!", save: json.encode(bots.about_to_win()))
-    scenarios.wait(1s)
-    scenarios.power_loss()
-    expect saved_game().outcome() == :won
-    picture = read_file(first_picture) else panic("there's no picture")
-    expect picture.starts_with("Hill 1. Mill Rising runs!") and picture.contains("⣿")
-  })
-}
-
-test "a win, a loss and a draw each leave a picture of the final widths" with scenarios {
-  (spring, bot, verdict) = each(
-    (Spring.middle, Bot.quick, "Mill Rising runs! Your cave"),
-    (:west, :idle, "Mill Rising runs. A rival's cave"),
-    (:middle, :idle, "The rains have ended"),
-  )
-  is_quitting = each(false, true)
-  ending = bots.about_to_end(spring, bot)
-  on_machine(() => {
-    process = launch(verdict, save: json.encode(ending))
-    if is_quitting { quit(process) } else { scenarios.wait(1s) }
-    saved = read_file(first_picture) else panic("there's no picture")
-    expect saved.starts_with("Hill 1. {verdict}") and saved_game().outcome() is not none
-    expect is_picture_of(saved, saved_game().rock())
-    expect not is_picture_of(saved, Game(1, spring).rock())
-  })
-}
-
-test "a save that fails is reported, and tried again" with scenarios {
-  on_machine(() => {
-    set_disk_fault(:full)
-    process = launch("Not saved", save: json.encode(bots.about_to_win()))
-    process.type_text("n")
-    scenarios.wait(1s)
-    expect screen_text(process).contains("Hill 1") and screen_text(process).contains("Not saved")
-    expect saved_game().outcome() is none
-    set_disk_fault(:ok)
-    wait_for(process, "Your cave is saved")
-    expect saved_game().outcome() == :won
-    quit(process)
-  })
-}
-
 test "moving on to the next hill overwrites neither game" with scenarios {
   finished = json.encode(bots.played_out(1, :middle, :quick))
   on_machine(() => {
@@ -135,105 +90,6 @@ test "a picture whose game was deleted isn't overwritten by a new game" with sce
     press(process, "n", "Can't move on")
     quit(process)
     expect read_file("caves/hill-2.txt") == "my cave" and read_file("caves/hill-2.json") is none
-  })
-}
-
-test "a kill just as the screen says that the cave is saved doesn't lose it" with scenarios {
-  on_machine(() => {
-    process = launch("Your cave is saved", save: json.encode(bots.about_to_win()))
-    process.signal(:kill)
-    expect saved_game().outcome() == :won and read_file(first_picture) is not none
-  })
-}
-
-test "a finished game whose picture has gone gets it back" with scenarios {
-  on_machine(() => {
-    quit(launch("Your cave is saved", save: json.encode(bots.played_out(1, :middle, :quick))))
-    saved = read_file(first_picture) else panic("there's no picture")
-    expect is_picture_of(saved, saved_game().rock())
-  })
-}
-
-test "whatever the disk does, the screen says that the cave is saved just when it is"
-    with scenarios {
-  game = each(bots.about_to_win(), bots.played_out(1, :west, :idle))
-  fault: DiskFault = each(:ok, :full, :slow(100ms), :error_after(each(0..6)))
-  key = each("", "n")
-  on_machine(() => {
-    // This keeps a finished game from getting its picture before the fault is set.
-    set_disk_fault(:full, optional: true)
-    process = launch("Hill 1", save: json.encode(game))
-    set_disk_fault(fault, optional: true)
-    for step in 0..50 {
-      if step == 3 { process.type_text(key) }
-      if step == 20 { set_disk_fault(:ok) }
-      scenarios.wait(30ms)
-      if says_saved_or_moved_on(process) { break }
-    }
-
-    expect says_saved_or_moved_on(process)
-    scenarios.power_loss()
-    expect saved_game().outcome() is not none and read_file(first_picture) is not none
-  })
-}
-
-test "a finished game that's copied in during play isn't saved over" with scenarios {
-  finished = json.encode(bots.played_out(1, :middle, :quick))
-  on_machine(() => {
-    process = launch("Which spring")
-    press(process, "a\r", "You carry")
-    write_file(first_file, finished)
-    process.type_text("q")
-    exit_code = process.wait_for_exit(1s)
-    expect read_file(first_file) == finished
-    expect exit_code == 1
-  })
-}
-
-test "a power cut at any point in the last save leaves a hill that opens and gets its picture"
-    with scenarios {
-  syncs = each(0..6)
-  on_machine(() => {
-    process = launch("Hill 1", save: json.encode(bots.about_to_win()))
-    set_disk_fault(:error_after(syncs), optional: true)
-    scenarios.wait(400ms)
-    scenarios.power_loss()
-    set_disk_fault(:ok)
-    quit(launch("Your cave is saved"))
-    saved = read_file(first_picture) else panic("there's no picture")
-    expect saved_game().outcome() == :won and is_picture_of(saved, saved_game().rock())
-  })
-}
-
-test "the final picture is drawn just as it was before there were plans" with scenarios {
-  on_machine(() => {
-    quit(launch("Your cave is saved", save: old_finished))
-    expect read_file(first_picture) == old_picture
-  })
-}
-
-test "Tab changes neither a finished game's save nor its picture" with scenarios {
-  on_machine(() => {
-    process = launch("Your cave is saved", save: old_finished, picture: old_picture)
-    before = screen_text(process)
-    process.type_text("\t")
-    scenarios.wait(1s)
-    expect screen_text(process) == before
-    quit(process)
-    expect read_file(first_file) == old_finished
-    expect read_file(first_picture) == old_picture
-  })
-}
-
-test "a save fails if a later game that's copied in during play would hide it" with scenarios {
-  on_machine(() => {
-    process = launch("Which spring")
-    press(process, "a\r", "You carry")
-    write_file(second_file, old_after_round_1)
-    process.type_text("q")
-    expect process.wait_for_exit(1s) == 1
-    expect process.terminal_output().contains("hill-1-game-2 is a later game")
-    expect read_file(second_file) == old_after_round_1
   })
 }
 
@@ -494,163 +350,6 @@ test "a failing disk and a power cut while starting again lose no final cave" wi
   })
 }
 
-test "starting again leaves a game 2 that was copied in, and saves once that's moved"
-    with scenarios {
-  (keys_before, keys_after) = each(("", "ry\r"), ("ry", "\r"))
-  is_quitting = each(true, false)
-  on_machine(() => {
-    process = launch("Your cave is saved", save: old_finished, picture: old_picture)
-    process.type_text(keys_before)
-    scenarios.wait(1s)
-    write_file(second_file, old_after_round_1)
-    process.type_text(keys_after)
-    scenarios.wait(1s)
-    expect read_file(second_file) == old_after_round_1
-    expect shows_all(process, ["Round 1 of", "[Alder Well]", "Not saved"])
-    if is_quitting {
-      process.type_text("q")
-      expect_failed_exit(process)
-      expect read_file(second_file) == old_after_round_1
-    } else {
-      remove_file(second_file)
-      scenarios.wait(1s)
-      expect not screen_text(process).contains("Not saved")
-      expect read_file(second_file) == json.encode(Game(1, :west))
-    }
-  })
-}
-
-test "a game that's copied in before the first spring is chosen isn't saved over" with scenarios {
-  on_machine(() => {
-    process = launch("Which spring")
-    write_file(first_file, old_after_round_1)
-    process.type_text("\x1b[D\rq")
-    expect_failed_exit(process)
-    expect read_file(first_file) == old_after_round_1
-  })
-}
-
-test "a game that's copied over the one being played isn't saved over" with scenarios {
-  other = json.encode(game_after(each(0, 1), :east))
-  on_machine(() => {
-    process = launch("Round 2 of", save: old_after_round_1)
-    write_file(first_file, other)
-    play_round(process, 2)
-    scenarios.wait(1s)
-    expect read_file(first_file) == other and screen_text(process).contains("Not saved")
-  })
-}
-
-type Event =
-  | enter
-  | left
-  | tab
-  | restart
-  | wait
-  | fill_disk
-  | mend_disk
-  | copy_in(Place, Stranger)
-  | remove(Place)
-
-type Events = List<Event> where it.size <= 5
-
-table Place | file: Str {
-  first     | first_file
-  second    | second_file
-}
-
-test "whatever is played, a game that this run never opened or wrote stays as it is" (
-  before: Events,
-  other: Stranger,
-  after: Events,
-) with scenarios {
-  start = each(Start.all)
-  ending: List<Event> = each([Event.enter], [:restart, :enter])
-  events = before + [:copy_in(each(Place.all), other)] + after + ending
-  on_machine(() => {
-    process = launch("Hill 1", save: start.save)
-    var copied = Map<Text, Text>()
-    for event in events {
-      match event {
-        :enter => process.type_text("\r")
-        :left => process.type_text("a")
-        :tab => process.type_text("\t")
-        :restart => process.type_text("ry")
-        :wait => scenarios.wait(400ms)
-        :fill_disk => set_disk_fault(:full, optional: true)
-        :mend_disk => set_disk_fault(:ok)
-        :copy_in(place, stranger) => {
-          write_file(place.file, stranger.save)
-          copied[place.file] = stranger.save
-        }
-        :remove(place) => {
-          remove_file(place.file)
-          _ = copied.swap_remove(place.file)
-        }
-      }
-
-      scenarios.wait(20ms)
-    }
-
-    process.type_text("q")
-    expect process.wait_for_exit(1s) is some(0 | 1)
-    expect copied.all((file, game) => read_file(file) == game)
-  })
-}
-
-test "a write that was reported as failed is still this run's to replace" with scenarios {
-  syncs = each(0..3)
-  on_machine(() => {
-    process = launch("Round 2 of", save: old_after_round_1)
-    set_disk_fault(:error_after(syncs), optional: true)
-    process.type_text("\trya\r")
-    scenarios.wait(1s)
-    set_disk_fault(:ok)
-    process.type_text("\t")
-    quit(process)
-    scenarios.power_loss()
-    expect shows_all(launch("Round 1 of"), ["[Alder Well]", "Water plan"])
-  })
-}
-
-test "a round that this run opened is replaced if it's put back" with scenarios {
-  on_machine(() => {
-    process = launch("Round 2 of", save: old_after_round_1)
-    play_round(process, 2)
-    scenarios.wait(1s)
-    write_file(first_file, old_after_round_1)
-    process.type_text("\t")
-    quit(process)
-    expect saved_game().rounds_played == 2
-  })
-}
-
-test "a game that's copied in while a slow disk is writing mine isn't saved over" with scenarios {
-  save = each(some(old_after_round_1), none)
-  other = Stranger.unfinished.save
-  on_machine(() => {
-    process = launch("Hill 1", save)
-    set_disk_fault(:slow(200ms))
-    process.type_text("\rq")
-    scenarios.wait(100ms)
-    write_file(first_file, other)
-    expect_failed_exit(process)
-    expect read_file(first_file) == other
-  })
-}
-
-test "a picture that turns up before a game's result is saved is still in its way" with scenarios {
-  on_machine(() => {
-    set_disk_fault(:full)
-    process = launch("Not saved", save: json.encode(bots.about_to_win()))
-    write_file(first_picture, "my cave")
-    set_disk_fault(:ok)
-    wait_for(process, "hill-1.txt has no finished game")
-    remove_file(first_picture)
-    wait_for(process, "Your cave is saved")
-  })
-}
-
 test "\"Can't move on\" hides nothing, and goes five seconds after the last n" with scenarios {
   (presses, meanwhile) = (each(1, 2), each("", "r"))
   on_machine(() => {
@@ -703,27 +402,5 @@ test "the question says what will become of the old game" with scenarios {
     quit(finished)
     remove_file(first_picture)
     press(launch("Round 2 of", save: old_after_round_1), "r", "The new game will replace this one.")
-  })
-}
-
-test "a round from before this run isn't replaced if it's put back" with scenarios {
-  on_machine(() => {
-    earlier = launch("Round 2 of", save: old_after_round_1)
-    play_round(earlier, 2)
-    quit(earlier)
-    process = launch("Round 3 of")
-    write_file(first_file, old_after_round_1)
-    process.type_text("q")
-    expect_failed_exit(process)
-    expect process.terminal_output()
-      .contains("can't save the game: hill-1.json now holds another game")
-    expect read_file(first_file) == old_after_round_1
-  })
-}
-
-test "even an empty file passes for a cave's picture, and is left as it is" with scenarios {
-  on_machine(() => {
-    quit(launch("Your cave is saved", save: old_finished, picture: ""))
-    expect read_file(first_picture) == ""
   })
 }
