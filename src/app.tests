@@ -1,7 +1,6 @@
 // Whole rounds and games, played by the plans.
 import ./gauge
-
-fn App.player(self) -> Drop { @game.race?.player() else panic("it's racing") }
+import ./samples { player_of }
 
 fn App.is_falling(self) -> Bool { @game.race is some(race) and race.player().outlet() is none }
 
@@ -14,8 +13,8 @@ fn App.aim_at(edit self, sinkhole: Int) {
 // Takes each white turn, and spends the units that are marked for each crack.
 fn App.follow_plan(edit self) {
   while @stage() is :racing {
-    if @player().is_waiting() { @turn(@game.rock().cracks[@cracks_ahead()[0]].course.turn) }
-    while @player().crack is some(at) and @marks().has(at) { @dissolve() }
+    if player_of(self).is_waiting() { @turn(@game.rock().cracks[@cracks_ahead()[0]].course.turn) }
+    while player_of(self).crack is some(at) and @marks().has(at) { @dissolve() }
     @tick()
   }
 }
@@ -76,7 +75,7 @@ test "in a race, the water plan's route changes only when the player leaves it" 
   var learned = app.route()
   app.confirm()
   while app.is_falling() {
-    player = app.player()
+    player = player_of(app)
     if player.crack is some(at) {
       if not learned.has(at) { learned = Plan.water.route(app.game.rock(), player) }
       learned.retain(later => later >= at)
@@ -110,7 +109,7 @@ test "with the rivals out, following the water plan digs its marks and meets its
   while game.race?.finishers.size != some(2) { game.tick() }
   var app = App.resume(game)
   marks = app.marks()
-  forecast = Plan.water.forecast(game.rock(), app.player())
+  forecast = Plan.water.forecast(game.rock(), player_of(app))
   app.follow_plan()
   for at, crack in app.game.rock().cracks {
     expect crack.width == game.rock().cracks[at].width + marks.count(mark => mark == at)

@@ -58,6 +58,24 @@ pub fn play_tick(edit game: Game, bot: Bot, ticks: Int) {
   game.tick()
 }
 
+// Returns a game on hill 1, between rounds.
+pub fn after_rounds(rounds: Int, spring: Spring = :middle, bot: Bot = :quick) -> Game {
+  var game = Game(1, spring)
+  for _ in 0..rounds { play_round(edit game, bot) }
+  game
+}
+
+// Returns a game on hill 1 in which that round will end at the next tick.
+pub fn about_to_end_round(round: Int) -> Game {
+  var game = after_rounds(round - 1, :middle, :idle)
+  game.start_round(2)
+  while game.race is some(race) and not race.after_tick().is_over() {
+    play_tick(edit game, :idle, 0)
+  }
+
+  game
+}
+
 pub fn played_out(hill: HillNumber, spring: Spring, bot: Bot) -> Game {
   var game = Game(hill, spring)
   while game.outcome() is none { play_round(edit game, bot) }

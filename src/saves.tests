@@ -1,7 +1,7 @@
 // Each test edits a real save as a person might, and then opens it.
 import json { Json }
 import system { FakeDisk }
-import ./bots
+import ./bots { after_rounds }
 import ./lattice { Junction, Spring, Turn }
 import ./rock { Crack }
 
@@ -59,12 +59,6 @@ fn is_refused(game: Game, change: fn(edit GameFile)) -> Bool {
   expect opened(file) == game
   change(edit file)
   opened(file) is none
-}
-
-fn after_rounds(rounds: Int) -> Game {
-  var game = Game(1, :middle)
-  for _ in 0..rounds { bots.play_round(edit game, :quick) }
-  game
 }
 
 // Returns the second round, with the player still at the sinkhole.

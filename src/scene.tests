@@ -1,24 +1,11 @@
 import ./geology { HillNumber }
 import ./plan { Plan }
+import ./samples { at_sinkhole, player_of }
 
 fn drawn(app: App, size: (Int, Int)) -> Text {
   var frame = Frame.new(size)
   draw(edit frame, app)
   frame.text()
-}
-
-fn player_of(app: App) -> Drop { app.game.race?.player() else panic("it's racing") }
-
-fn at_sinkhole(
-  hill: HillNumber,
-  sinkhole: Sinkhole,
-  spring: Spring = :middle,
-  chosen: Plan = :cave,
-) -> App {
-  var game = Game(hill, spring)
-  if chosen is :water { game.switch_plan() }
-  game.start_round(sinkhole)
-  App.resume(game)
 }
 
 // Takes a turn, and falls to the next junction.
@@ -30,7 +17,7 @@ fn after_turn(take app: App, turn: Turn) -> App {
 }
 
 test "the player's drop doesn't hide a turn's arrow" {
-  app = after_turn(after_turn(at_sinkhole(1, 2), :right), :left)
+  app = after_turn(after_turn(at_sinkhole(), :right), :left)
   expect player_of(app).junction == 14
   expect drawn(app, (80, 21)).contains("→")
 }
@@ -83,7 +70,7 @@ test "every turn's sign can be read, at every junction" (
   chosen: Plan,
 ) {
   var seen = Set<Int>()
-  var waiting = List.filled_by(sinkhole_count, at => at_sinkhole(hill, at, spring, chosen))
+  var waiting = List.filled_by(sinkhole_count, at => at_sinkhole(spring, hill, at, chosen))
   while waiting.pop() is some(app) {
     expect_readable(app, (columns, rows))
     for crack in app.game.rock().cracks {

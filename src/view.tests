@@ -5,7 +5,10 @@ import ./geology { HillNumber }
 import ./lattice { Junction, Sinkhole, Spring, Turn }
 import ./plan { Plan }
 import ./rock { Rock, Width }
-import ./samples { worn_rock }
+import ./samples {
+  at_sinkhole, first_round_keys, fresh_gauges, player_of, restart_question, round_2_gauges,
+  worn_rock,
+}
 
 type Screen {
   app: App = App(1),
@@ -156,15 +159,6 @@ test "in the kept picture, each unit of a crack's width adds to it" {
   }
 }
 
-// Returns hill 1's first race, with the player at the middle sinkhole.
-fn at_sinkhole(spring: Spring = :middle) -> Screen {
-  var game = Game(1, spring)
-  game.start_round(2)
-  Screen { app: App.resume(game) }
-}
-
-fn Screen.player(self) -> drop.Drop { @app.game.race?.player() else panic("it's racing") }
-
 fn Screen.is_waiting(edit self) -> Bool { @text().contains("Choose a turn!") }
 
 // Returns the width of the crack that these turns from the middle sinkhole end in.
@@ -179,9 +173,9 @@ fn Screen.width_after(self, turns: [Turn]) -> Width {
   width
 }
 
-// Returns the same race, with the player waiting after one turn to the right.
+// Returns hill 1's first race, with the player waiting after one turn to the right.
 fn at_junction() -> Screen {
-  var screen = at_sinkhole()
+  var screen = Screen { app: at_sinkhole() }
   _ = screen.press("d")
   screen.wait(24)
   expect screen.is_waiting()
@@ -194,7 +188,7 @@ test "at a junction, Space widens the crack above before a turn, and the chosen 
   var screen = at_junction()
   _ = screen.press(keys)
   expect screen.width_after([:right]) == above and screen.width_after([:right, :down]) == below
-  expect screen.player().acid == acid
+  expect player_of(screen.app).acid == acid
 }
 
 test "at a junction, the second of two quick turns is for the junction below" {
@@ -203,7 +197,7 @@ test "at a junction, the second of two quick turns is for the junction below" {
   var turns = List<Turn>()
   while not screen.is_waiting() {
     screen.wait(1)
-    at = screen.player().crack else panic("it's underground")
+    at = player_of(screen.app).crack else panic("it's underground")
     turns.push(screen.app.game.rock().cracks[at].course.turn)
   }
 
@@ -219,9 +213,9 @@ test "after a turn that leads nowhere, the drop goes on waiting in the crack abo
 }
 
 test "at a sinkhole, a quick turn and Space widen the first crack" {
-  var screen = at_sinkhole()
+  var screen = Screen { app: at_sinkhole() }
   expect not screen.press("d ").contains("Acid only works inside a crack.")
-  expect screen.width_after([:right]) == 4 and screen.player().acid == 4
+  expect screen.width_after([:right]) == 4 and player_of(screen.app).acid == 4
 }
 
 table RaceKey | typed: Str {
@@ -247,7 +241,7 @@ fn alone_at(hill: HillNumber, sinkhole: Sinkhole) -> App {
 
 // Falls until the drop needs another turn, or the round ends.
 fn Screen.come_to_rest(edit self) {
-  while @app.stage() is :racing and not @player().is_waiting() { @app.tick() }
+  while @app.stage() is :racing and not player_of(@app).is_waiting() { @app.tick() }
 }
 
 test "from any wait, keys pressed together do what they do when pressed slowly" (
@@ -273,16 +267,16 @@ test "from any wait, keys pressed together do what they do when pressed slowly" 
 }
 
 test "a turn that's chosen while falling can be changed, and Space widens the crack above it" {
-  var screen = at_sinkhole()
+  var screen = Screen { app: at_sinkhole() }
   _ = screen.press("d")
   screen.wait(1)
   _ = screen.press("s")
 
   // A drop that has its turn touches the junction for one tick, but doesn't wait there.
   is_last_moment = each(false, true)
-  while is_last_moment and not screen.player().is_at_junction() { screen.wait(1) }
+  while is_last_moment and not player_of(screen.app).is_at_junction() { screen.wait(1) }
   _ = screen.press("a ")
-  expect screen.width_after([:right]) == 4 and screen.player().next_turn == :left
+  expect screen.width_after([:right]) == 4 and player_of(screen.app).next_turn == :left
 }
 
 // Lets time pass in steps that are shorter than a tick, and don't depend on its length.
@@ -294,16 +288,16 @@ fn Screen.pass_time(edit self, time: Duration) {
 }
 
 test "the first crack takes about a second" {
-  var screen = at_sinkhole()
+  var screen = Screen { app: at_sinkhole() }
   _ = screen.press("d")
   screen.pass_time(800ms)
-  expect not screen.player().is_at_junction() and not screen.is_waiting()
+  expect not player_of(screen.app).is_at_junction() and not screen.is_waiting()
   screen.pass_time(400ms)
-  expect screen.player().is_at_junction() and screen.is_waiting()
+  expect player_of(screen.app).is_at_junction() and screen.is_waiting()
 }
 
 test "the race runs four times as fast once the player is out, and not before" {
-  var screen = at_sinkhole(), fast_ticks = 0
+  var screen = Screen { app: at_sinkhole() }, fast_ticks = 0
   while screen.app.game.race is some(race) {
     is_out = race.player().outlet() is not none
     if race.player().is_waiting() { _ = screen.press("dsa") }
@@ -325,7 +319,7 @@ fn gauges(screen: Str) -> List<Text> {
 }
 
 test "hill 1's springs start with these numbers" {
-  expect gauges(Screen {}.press("\r")) == ["29% · 25 to dig", "42% · 26 to dig", "31% · 33 to dig"]
+  expect gauges(Screen {}.press("\r")) == fresh_gauges
 }
 
 fn expect_true_gauges(edit screen: Screen) {
@@ -352,7 +346,7 @@ test "each spring shows its own water and digging, before a race and during it" 
 // Chooses each turn as soon as the drop has taken the one before, and plays to the round's end.
 fn Screen.descend(edit self, keys: Str) {
   for key in keys.chars {
-    while @player().next_turn is not none { @wait(1) }
+    while player_of(@app).next_turn is not none { @wait(1) }
     _ = @press("{key}")
   }
 
@@ -366,16 +360,15 @@ test "the player is told their place, and the acid that the next round gives the
     (:middle, 300, 2, "Last. You carry 5 acid.", 5),
     (:west, 0, 0, "Wrong spring. You carry 5 acid.", 5),
   )
-  var screen = at_sinkhole(spring)
+  var screen = Screen { app: at_sinkhole(spring) }
   _ = screen.text()
   screen.wait(delay)
   expect screen.app.game.race?.finishers.size == rivals_out
 
-  // These turns lead to Mill Rising.
-  screen.descend("dsasdas")
+  screen.descend(first_round_keys)
   expect screen.text().contains(told)
   expect screen.press("\r").contains("Acid {"●".repeat(acid)}{"·".repeat(7 - acid)} ")
-  expect screen.player().acid == acid
+  expect player_of(screen.app).acid == acid
 }
 
 test "whichever spring is the player's, it's their own place that they're told" {
@@ -436,17 +429,17 @@ test "in a race, the marks cover the crack that the player is in, from the acid 
 }
 
 test "there are no marks with no way to the spring, or once the player is out" {
-  var screen = at_sinkhole(each(:middle, :west))
+  var screen = Screen { app: at_sinkhole(each(:middle, :west)) }
   _ = screen.press(each("", "\t"))
-  for key in "dsasdas".chars {
+  for key in first_round_keys.chars {
     _ = screen.press("{key}")
     game = screen.app.game
-    is_lost = not Survey(game.rock(), game.spring).leads_to_spring(screen.player().junction)
+    is_lost = not Survey(game.rock(), game.spring).leads_to_spring(player_of(screen.app).junction)
     expect screen.widths().contains("+") == not is_lost
-    while not screen.player().is_at_junction() { screen.app.tick() }
+    while not player_of(screen.app).is_at_junction() { screen.app.tick() }
   }
 
-  expect screen.player().outlet() == :middle and screen.player().acid == 5
+  expect player_of(screen.app).outlet() == :middle and player_of(screen.app).acid == 5
   expect screen.app.marks().is_empty() and not screen.text().contains("marked")
 }
 
@@ -464,7 +457,7 @@ test "each sinkhole has a forecast, and the chosen one's says what would be left
   expect screen.forecasts() == "" and screen.summary() == ""
   _ = screen.press("\r")
   expect screen.summary() == "Cave plan / Forecast 55% / 21 to dig"
-  expect gauges(screen.text())[1] == "42% · 26 to dig"
+  expect gauges(screen.text())[1] == fresh_gauges[1]
   _ = screen.press("\r")
   expect screen.forecasts() == ""
 }
@@ -526,7 +519,7 @@ test "Tab switches to the water plan, and back" {
   expect screen.turns() == "→←←←→←←→→→"
     and screen.summary() == "Water plan / Forecast 58% / 26 to dig"
   expect screen.widths() == "3 3 3 1+2 1+2 3 2 1+1 3 3"
-  expect gauges(screen.text())[1] == "42% · 26 to dig"
+  expect gauges(screen.text())[1] == fresh_gauges[1]
   expect screen.press("\t") == before
 }
 
@@ -581,7 +574,7 @@ test "the water plan is worked out afresh in a crack that's off it" {
   if is_chosen_early {
     _ = screen.press("\x1b[B")
     expect screen.turns() == "←←←→←←→→→"
-    while screen.player().next_turn is not none { screen.wait(1) }
+    while player_of(screen.app).next_turn is not none { screen.wait(1) }
   } else {
     screen.come_to_rest()
     _ = screen.press("\x1b[B")
@@ -597,7 +590,7 @@ test "the water plan is worked out afresh in a crack that's off it" {
 test "the water plan is worked out afresh on switching to it, and on reopening" {
   var screen = Screen {}
   _ = screen.press("\r\t\rd     ")
-  afresh = Plan.water.route(screen.app.game.rock(), screen.player())
+  afresh = Plan.water.route(screen.app.game.rock(), player_of(screen.app))
   expect afresh != screen.app.route()
   expect App.resume(screen.app.game).route() == afresh
   _ = screen.press("\t\t")
@@ -628,13 +621,10 @@ test "each spring shows what the last round changed, but not in a race or once t
 }
 
 test "a round on the cave plan with no acid spent leaves these changes" {
-  var screen = at_sinkhole()
-  screen.descend("dsasdas")
-  expect gauges(screen.text())
-    == ["31% (+2) · 22 to dig", "38% (-4) · 26 to dig", "32% (+1) · 30 to dig"]
+  var screen = Screen { app: at_sinkhole() }
+  screen.descend(first_round_keys)
+  expect gauges(screen.text()) == round_2_gauges
 }
-
-const question = "Start this hill again?"
 
 // Returns hill 1 between its first two rounds, or once it's over.
 fn at_rest(is_over: Bool) -> Screen {
@@ -642,8 +632,8 @@ fn at_rest(is_over: Bool) -> Screen {
     return Screen { app: App.resume(bots.played_out(1, :middle, :quick)) }
   }
 
-  var screen = at_sinkhole()
-  screen.descend("dsasdas")
+  var screen = Screen { app: at_sinkhole() }
+  screen.descend(first_round_keys)
   screen
 }
 
@@ -653,7 +643,7 @@ test "r asks, other keys do nothing meanwhile, and no leaves everything as it wa
   app = screen.app
   expect screen.press("y") == before and screen.app == app
   asking = screen.press("r")
-  expect asking.contains(question)
+  expect asking.contains(restart_question)
   for key in ["\r", "\t", "\x1b[C", "p", "?", " ", "a", "s", "r", "\x1b[6~"] {
     expect screen.press(key) == asking
   }
@@ -680,18 +670,18 @@ test "r and y do nothing while choosing a spring, racing, paused or out of sight
 test "the line of keys fits in 80 columns, and offers r just where it works" {
   var saved = at_rest(true)
   saved.save_status = :cave_saved
-  var screen = each(Screen {}, at_sinkhole(), at_rest(false), at_rest(true), saved)
+  var screen = each(Screen {}, Screen { app: at_sinkhole() }, at_rest(false), at_rest(true), saved)
   keys = screen.text().lines()[23]
   expect keys.trim() == key_help(screen.app.stage(), screen.save_status is :cave_saved)
   after = screen.press("r")
-  expect keys.contains("r restart") == after.contains(question)
+  expect keys.contains("r restart") == after.contains(restart_question)
   expect not after.contains("r restart")
 }
 
 test "whatever goes wrong with a save, the last four lines and the round can still be read" (
   reason: Text,
 ) {
-  var screen = each(Screen {}, at_sinkhole(), at_rest(false), at_rest(true))
+  var screen = each(Screen {}, Screen { app: at_sinkhole() }, at_rest(false), at_rest(true))
   before = screen.press(each("", "r")).lines().map(line => Text(line))
   screen.save_status = :failed(reason.repeat(each(1, 100)))
   after = screen.text()

@@ -4,7 +4,7 @@ import sim
 import server/scenarios { HostProcess, read_file, remove_file, set_disk_fault }
 import ../bots
 import ../main { on_machine }
-import ./fixtures { Start, about_to_end_round, old_after_round_1 }
+import ./fixtures { Start, old_after_round_1 }
 import ./machine {
   first_file, first_picture, launch, play_round, press, saved_game, screen_text, second_file,
   shows_all, status_line, suspend, wait_for,
@@ -75,7 +75,7 @@ test "a round on the next hill survives a kill too" with scenarios {
 
 test "a round survives a kill, whatever the player does in the second after it" with scenarios {
   (round, pastime) = (each(1, 15), each(Pastime.all))
-  start = about_to_end_round(round)
+  start = bots.about_to_end_round(round)
   var ended = copy start
   ended.tick()
   on_machine(() => {
@@ -103,7 +103,7 @@ test "a round survives a kill, whatever the player does in the second after it" 
 test "a signal at any point in a slow save leaves the round saved" with scenarios {
   delay = each(0..10) * 100ms
   on_machine(() => {
-    process = launch("Hill 1", save: json.encode(about_to_end_round(1)))
+    process = launch("Hill 1", save: json.encode(bots.about_to_end_round(1)))
     set_disk_fault(:slow(200ms))
     scenarios.wait(60ms)
     process.type_text("\t")

@@ -8,6 +8,7 @@ import ../flow
 import ../game { Game }
 import ../picture { Layout, draw_hill }
 import ../rock { Rock }
+import ../samples { first_round_keys }
 
 // The files of hill 1's first and second games.
 pub const first_file = "caves/hill-1.json"
@@ -79,10 +80,10 @@ pub fn play_round(process: HostProcess, round: Int) {
   panic("the round didn't end")
 }
 
-// Takes → ↓ ← ↓ → ← ↓ from the chosen sinkhole, and spends no acid.
+// Starts a race from the chosen sinkhole, and plays `first_round_keys`.
 pub fn play_first_round(process: HostProcess) {
   press(process, "\r", "Choose a turn!")
-  for key in "dsasdas".chars {
+  for key in first_round_keys.chars {
     process.type_text("{key}")
     scenarios.wait(3s)
   }

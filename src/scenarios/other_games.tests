@@ -4,7 +4,7 @@ import server/scenarios { read_file, remove_file, set_disk_fault, write_file }
 import ../bots
 import ../game { Game }
 import ../main { on_machine }
-import ./fixtures { Start, Stranger, game_after, old_after_round_1, old_finished, old_picture }
+import ./fixtures { Start, Stranger, old_after_round_1, old_finished, old_picture }
 import ./machine {
   expect_failed_exit, first_file, launch, play_round, press, quit, saved_game, screen_text,
   second_file, shows_all,
@@ -39,7 +39,7 @@ test "a game that's copied in before the first spring is chosen isn't saved over
 }
 
 test "a game that's copied over the one being played isn't saved over" with scenarios {
-  other = json.encode(game_after(each(0, 1), :east))
+  other = json.encode(bots.after_rounds(each(0, 1), :east, :aimless))
   on_machine(() => {
     process = launch("Round 2 of", save: old_after_round_1)
     write_file(first_file, other)

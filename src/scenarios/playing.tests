@@ -3,9 +3,8 @@ import json
 import server/scenarios { set_disk_fault }
 import ../bots
 import ../main { on_machine }
-import ./fixtures {
-  old_after_round_1, old_finished, old_mid_race, old_picture, question, round_2_gauges,
-}
+import ../samples { first_round_keys, restart_question, round_2_gauges }
+import ./fixtures { old_after_round_1, old_finished, old_mid_race, old_picture }
 import ./machine {
   launch, play_first_round, play_round, press, quit, saved_game, screen_text, shows_all,
   status_line, wait_for,
@@ -21,7 +20,7 @@ test "capital letters do nothing, even at the question" with scenarios {
       expect screen_text(process) == result and process.exit_code() is none
     }
 
-    press(process, "r", question)
+    press(process, "r", restart_question)
     asking = screen_text(process)
     process.type_text("Y")
     scenarios.wait(1s)
@@ -53,7 +52,7 @@ test "while a rival is still falling, the player is told where they came out" wi
   on_machine(() => {
     process = launch("Which spring")
     press(process, "\r\r", "At the sinkhole.")
-    for key in "dsasdas".chars {
+    for key in first_round_keys.chars {
       wait_for(process, "Choose a turn!", limit: 3s)
       process.type_text("{key}")
       scenarios.wait(500ms)

@@ -5,10 +5,8 @@ import ../bots { Bot }
 import ../game { Game }
 import ../lattice { Spring }
 import ../main { on_machine }
-import ./fixtures {
-  after_round_1, fresh_gauges, old_after_round_1, old_finished, old_picture, question,
-  round_2_gauges,
-}
+import ../samples { fresh_gauges, restart_question, round_2_gauges }
+import ./fixtures { after_round_1, old_after_round_1, old_finished, old_picture }
 import ./machine {
   first_file, first_picture, forecasts, is_picture_of, launch, play_first_round, press, quit,
   saved_game, screen_text, second_file, shows_all, wait_for,
@@ -31,10 +29,10 @@ test "saying no changes neither the screen nor the save, and doesn't move on to 
     process = launch("Hill 1", save: file)
     scenarios.wait(1s)
     (before, saved) = (screen_text(process), read_file(first_file))
-    press(process, "r", question)
+    press(process, "r", restart_question)
     process.type_text("\r\t\x1b[Cp")
     scenarios.wait(1s)
-    expect screen_text(process).contains(question)
+    expect screen_text(process).contains(restart_question)
     for key in [no, "y"] {
       process.type_text(key)
       scenarios.wait(1s)
@@ -49,13 +47,13 @@ test "saying no changes neither the screen nor the save, and doesn't move on to 
 test "the question waits while the window is too small" with scenarios {
   on_machine(() => {
     process = launch("Your cave is saved", save: old_finished)
-    press(process, "r", question)
+    press(process, "r", restart_question)
     process.resize(60, 10)
     wait_for(process, "waiting for a window")
     process.type_text(each("y", "n"))
     scenarios.wait(1s)
     process.resize(80, 24)
-    wait_for(process, question)
+    wait_for(process, restart_question)
     press(process, "n", "Mill Rising runs.")
   })
 }
@@ -65,7 +63,7 @@ test "r and y leave a race alone, paused or not" with scenarios {
     process = launch("Round 2 of", save: after_round_1)
     press(process, "\rd ry", "Acid ●●●●·")
     scenarios.wait(400ms)
-    expect not screen_text(process).contains(question)
+    expect not screen_text(process).contains(restart_question)
     press(process, "pry", "Paused")
     press(process, "p", "Acid ●●●●·")
     quit(process)
