@@ -1,17 +1,14 @@
+import ./readers { dot_count }
 import ./samples { even_rock, worn_rock }
 
 fn drawn(rock: Rock, columns: Size, rows: Size) -> Frame {
   draw_hill(Layout(1, columns, rows), rock, flow.through(rock), :middle)
 }
 
-fn dot_count(rock: Rock) -> Int {
-  glyphs = drawn(rock, 80, 19).text().char_list().filter(glyph => glyph is '⠁'..='⣿')
-  glyphs.sum(glyph => (Int(glyph) - 0x2800).to_radix(2, 8).count("1"))
-}
-
 test "each width looks thicker than the last" {
   width = each(1..9)
-  expect dot_count(even_rock(Width(width))) < dot_count(even_rock(Width(width + 1)))
+  (thin, thick) = (even_rock(Width(width)), even_rock(Width(width + 1)))
+  expect dot_count(drawn(thin, 80, 19).text()) < dot_count(drawn(thick, 80, 19).text())
 }
 
 test "a hill can be drawn at any size" (

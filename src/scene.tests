@@ -1,5 +1,6 @@
 import ./geology { HillNumber }
 import ./plan { Plan }
+import ./readers { beside_sinkholes }
 import ./samples { at_sinkhole, player_of }
 
 fn drawn(app: App, size: (Int, Int)) -> Text {
@@ -105,8 +106,7 @@ test "between rounds, every sinkhole's forecast and marks can be read on either 
   for turn in [Turn.left, :left, :right, :right, :right, :right] {
     app.turn(turn)
     expect labels_on(app, (columns, rows)) == app.route().map(at => reading(app, at))
-    sky = drawn(app, (columns, rows)).lines()[0].replace("(●)", " ").replace("▽", " ")
-    expect sky.words().map(word => Text(word))
-      == app.forecasts.map(found => found.map(it => "{it.gauge.percent}%") else "×")
+    expect beside_sinkholes(drawn(app, (columns, rows)).lines()[0])
+      == app.forecasts.map(found => found.map(it => "{it.gauge.percent}%") else "×").join(" ")
   }
 }

@@ -4,6 +4,7 @@ import ./bots
 import ./geology { HillNumber }
 import ./lattice { Junction, Sinkhole, Spring, Turn }
 import ./plan { Plan }
+import ./readers { dot_count, forecasts, gauges, percentages, scene_rows }
 import ./rock { Rock, Width }
 import ./samples {
   at_sinkhole, first_round_keys, fresh_gauges, player_of, restart_question, round_2_gauges,
@@ -113,13 +114,6 @@ fn game_in(rock: Rock, spring: Spring = :middle) -> Game {
   json.decode<Game>(`{"hill":1,"spring":"` + spring.name + `","settled":` + json.encode(rock) + "}")
 }
 
-// Returns the springs' percentages as they read, from west to east.
-fn percentages(screen: Str) -> List<Int> {
-  line = screen.lines().first_where(line => line.contains("% ·") or line.contains(") ·"))
-    else panic("there's no gauge")
-  line.words().filter_map(word => (try word.strip_suffix("%")).to_int())
-}
-
 test "the screen reads 51%, and the spring runs, at one unit over half and not before" {
   (widths, water, percent): ([Width; 9], Int, Int) = each(
     ([6, 6, 8, 9, 9, 8, 6, 9, 3], 4_999, 50),
@@ -142,20 +136,15 @@ test "each spring shows its own water, as the round began" {
   expect percentages(screen.text()) == expected
 }
 
-fn kept_dots(rock: Rock) -> Int {
-  glyphs = keepsake(App.resume(game_in(rock)), :rains_ended).char_list()
-  glyphs
-    .filter(glyph => glyph is '⠁'..='⣿')
-    .sum(glyph => (Int(glyph) - 0x2800).to_radix(2, 8).count("1"))
-}
+fn picture_of(rock: Rock) -> Text { keepsake(App.resume(game_in(rock)), :rains_ended) }
 
 test "in the kept picture, each unit of a crack's width adds to it" {
   var rock = worn_rock(1, [1])
   at = each(0..10) * (rock.cracks.size - 1) / 9
   while rock.cracks[at].width < 9 {
-    before = kept_dots(rock)
+    before = dot_count(picture_of(rock))
     rock.widen(at)
-    expect kept_dots(rock) > before
+    expect dot_count(picture_of(rock)) > before
   }
 }
 
@@ -311,13 +300,6 @@ test "the race runs four times as fast once the player is out, and not before" {
   expect fast_ticks > 1
 }
 
-// Returns what's written under each spring's name, from west to east.
-fn gauges(screen: Str) -> List<Text> {
-  line = screen.lines().first_where(line => line.contains("% ·") or line.contains(") ·"))
-    else panic("there's no gauge")
-  line.split_text("  ").filter(part => not part.is_blank()).map(part => Text(part.trim()))
-}
-
 test "hill 1's springs start with these numbers" {
   expect gauges(Screen {}.press("\r")) == fresh_gauges
 }
@@ -385,24 +367,9 @@ fn Screen.turns(self) -> Text {
   @app.cracks_ahead().map(at => scene.arrow(rock.cracks[at].course.turn)).join("")
 }
 
-// How many columns of sky the plan's summary has, on each of the scene's top rows.
-const summary_room = [18, 14, 10]
-
-// Returns each row of the scene above the springs, as its part of the summary and the rest.
-fn Screen.rows(edit self) -> List<(Text, Text)> {
-  var rows = List<(Text, Text)>()
-  for row, line in @text().lines()[1..20] {
-    cells = line.pad_end(80).char_list().map(c => "{c}")
-    room = summary_room.get(row) else 0
-    rows.push((cells[..room].join("").trim(), cells[room..].join("")))
-  }
-
-  rows
-}
-
 // Returns the widths and marks that are written on the hill, from the top down.
 fn Screen.widths(edit self) -> Text {
-  hill = @rows()[1..].map(row => row.1).join(" ").char_list()
+  hill = scene_rows(@text())[1..].map(row => row.hill).join(" ").char_list()
   kept = hill.map(c => if c is '0'..='9' | '+' { "{c}" } else { " " }).join("")
   kept.words().list().join(" ")
 }
@@ -443,32 +410,29 @@ test "there are no marks with no way to the spring, or once the player is out" {
   expect screen.app.marks().is_empty() and not screen.text().contains("marked")
 }
 
-// Returns what's written beside the sinkholes, from west to east.
-fn Screen.forecasts(edit self) -> Text {
-  @rows()[0].1.replace("(●)", " ").replace("▽", " ").words().list().join(" ")
-}
-
 fn Screen.summary(edit self) -> Text {
-  @rows().map(row => row.0).filter(line => not line.is_empty()).join(" / ")
+  scene_rows(@text()).map(row => row.summary).filter(line => not line.is_empty()).join(" / ")
 }
 
 test "each sinkhole has a forecast, and the chosen one's says what would be left to dig" {
   var screen = Screen {}
-  expect screen.forecasts() == "" and screen.summary() == ""
+  expect forecasts(screen.text()) == "" and screen.summary() == ""
   _ = screen.press("\r")
   expect screen.summary() == "Cave plan / Forecast 55% / 21 to dig"
   expect gauges(screen.text())[1] == fresh_gauges[1]
   _ = screen.press("\r")
-  expect screen.forecasts() == ""
+  expect forecasts(screen.text()) == ""
 }
 
 test "a sinkhole with no route has no forecast and no marks" {
   var screen = Screen {}
   _ = screen.press("a\rdddd")
-  expect screen.forecasts() == "33% 33% 30% 32% ×" and screen.summary() == "Cave plan / No route"
+  expect forecasts(screen.text()) == "33% 33% 30% 32% ×"
+    and screen.summary() == "Cave plan / No route"
   expect screen.turns() == "" and screen.widths() == ""
   _ = screen.press("\t")
-  expect screen.forecasts() == "36% 37% 38% 38% ×" and screen.summary() == "Water plan / No route"
+  expect forecasts(screen.text()) == "36% 37% 38% 38% ×"
+    and screen.summary() == "Water plan / No route"
   expect screen.turns() == "" and screen.widths() == ""
 }
 
@@ -509,7 +473,7 @@ test "a forecast is what the spring shows once the marks on the screen are dug" 
 
   shown = gauges(Screen { app: App.resume(game_in(rock, spring)) }.text())[Int(spring)]
   expect spent <= 5 and screen.summary().ends_with("Forecast " + shown.replace("·", "/"))
-  expect screen.forecasts().words().get(sinkhole) == shown.words().first()
+  expect forecasts(screen.text()).words().get(sinkhole) == shown.words().first()
 }
 
 test "Tab switches to the water plan, and back" {

@@ -112,12 +112,6 @@ pub fn status_line(process: HostProcess) -> Text {
   screen_text(process).lines()[22].words().list().join(" ")
 }
 
-// Returns what's written beside the sinkholes, from west to east.
-pub fn forecasts(process: HostProcess) -> Text {
-  sky = screen_text(process).lines()[1].replace("(●)", " ")
-  sky.words().filter(word => word.ends_with("%") or word == "×").join(" ")
-}
-
 pub fn saved_game() -> Game {
   json.decode_saved<Game>(read_file(first_file) else panic("nothing is saved"))
 }

@@ -5,11 +5,12 @@ import ../bots { Bot }
 import ../game { Game }
 import ../lattice { Spring }
 import ../main { on_machine }
+import ../readers { forecasts }
 import ../samples { fresh_gauges, restart_question, round_2_gauges }
 import ./fixtures { after_round_1, old_after_round_1, old_finished, old_picture }
 import ./machine {
-  first_file, first_picture, forecasts, is_picture_of, launch, play_first_round, press, quit,
-  saved_game, screen_text, second_file, shows_all, wait_for,
+  first_file, first_picture, is_picture_of, launch, play_first_round, press, quit, saved_game,
+  screen_text, second_file, shows_all, wait_for,
 }
 
 test "the question says what will become of the old game" with scenarios {
@@ -81,7 +82,7 @@ test "a hill that's started again is fresh, and its first round goes as it did b
       and shows_all(process, fresh_gauges)
     press(process, "\r", "You carry 5 acid")
     expect shows_all(process, ["Cave plan"]) and shows_all(process, fresh_gauges)
-    expect forecasts(process) == "52% 50% 55% 53% 58%"
+    expect forecasts(screen_text(process)) == "52% 50% 55% 53% 58%"
     play_first_round(process)
     expect shows_all(process, round_2_gauges)
     scenarios.wait(900ms)
@@ -98,7 +99,7 @@ test "a hill can be started again for another spring, where the next choice then
     quit(process)
     again = launch("You carry 5 acid")
     expect shows_all(again, ["[Alder Well]", "Round 1 of"])
-    expect forecasts(again) == "33% 33% 30% 32% ×"
+    expect forecasts(screen_text(again)) == "33% 33% 30% 32% ×"
     press(again, "ry", "Which spring")
     expect shows_all(again, ["[Alder Well]"])
   })
