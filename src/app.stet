@@ -1,11 +1,12 @@
 // The state of the interface, and what each key does to it.
-import ./drop { Drop, Refusal }
+import ./drop { Refusal }
 import ./flow
 import ./game { Game, Outcome, is_same_but_for_plan }
 import ./gauge { Gauge }
 import ./geology { HillNumber }
-import ./lattice { Sinkhole, Spring, Turn, sinkhole_count }
-import ./plan { Forecast, Plan, is_dug }
+import ./guide { Guide, forecasts_in }
+import ./lattice { Sinkhole, Spring, Turn }
+import ./plan { Plan, is_dug }
 import ./rock { Rock, never_narrows }
 import ./survey { Survey }
 
@@ -15,21 +16,21 @@ const fast_forward = 4
 pub type App {
   pub readonly game: Game,
   pub readonly sinkhole: Sinkhole = 2,
-  // One for each sinkhole, between rounds. They're too slow to work out for every frame.
-  pub readonly forecasts: List<Forecast?>,
-  // In a race on the water plan, what's left of the route since it was last worked out.
-  water_route: List<Size>,
+  // Each method that changes the game, other than by widening, then calls `Guide.update`.
+  pub readonly guide: Guide,
   // Why the last key did nothing.
   pub readonly notice: Text = "",
   pub readonly is_paused: Bool = false,
   pub readonly restart: Restart = :not_asked,
-  // Why the next hill wouldn't open, and how many times it hasn't.
+  // Why the next hill wouldn't open.
   pub readonly move_problem: Text? = none,
-  pub readonly failed_moves: Int = 0,
+  // It goes up at each such failure. view.stet names the message's timer after it, so that a
+  // failure that's repeated starts the timer again.
+  pub readonly move_problem_id: Int = 0,
   is_choosing_spring: Bool = false,
 }
   // The forecasts are never out of date.
-  claim @forecasts == forecasts_in(@game)
+  claim @guide.forecasts == forecasts_in(@game)
 
   // Once the spring is chosen, no key resets this game, narrows a crack or alters an ending.
   // Starting the hill again takes a new App.
@@ -67,25 +68,8 @@ pub fn App.new(hill: HillNumber, spring: Spring = :middle) -> App {
 }
 
 pub fn App.resume(take game: Game) -> App {
-  (forecasts, water_route) = (forecasts_in(game), water_route_in(game, []))
-  App { game, forecasts, water_route }
-}
-
-fn forecasts_in(game: Game) -> List<Forecast?> {
-  if game.race is not none or game.outcome() is not none { return [] }
-  List.filled_by(sinkhole_count, sinkhole => {
-    game.plan.forecast(game.rock(), Drop(game.spring, sinkhole, game.next_acid()))
-  })
-}
-
-// The route stays put while the player follows it, since they've learned its turns.
-fn water_route_in(game: Game, followed: [Size]) -> List<Size> {
-  race = game.race else return []
-  player = race.player()
-  if game.plan is not :water or player.outlet() is not none { return [] }
-  here: Size? = if player.crack is some(at) { followed.find(at) } else { 0 }
-  if here is some(start) and not followed.is_empty() { return copy followed[start..] }
-  Plan.water.route(race.rock, player)
+  guide = Guide(game)
+  App { game, guide }
 }
 
 pub fn App.stage(self) -> Stage {
@@ -99,12 +83,12 @@ pub fn App.route(self) -> List<Size> {
   if @game.race is some(race) {
     return match @game.plan {
       :cave => Plan.cave.route(race.rock, race.player())
-      :water => @water_route
+      :water => @guide.water_route else []
     }
   }
 
   if @stage() is not :choosing_sinkhole { return [] }
-  @forecasts[@sinkhole]?.route else []
+  @guide.forecasts[@sinkhole]?.route else []
 }
 
 // Returns the part of the route that the player hasn't entered, which is drawn in white.
@@ -118,7 +102,7 @@ pub fn App.marks(self) -> List<Size> {
     <= (if @game.race is some(race) { race.player().acid } else { @game.next_acid() })
 
   // Between rounds, they're the marks that the chosen sinkhole's forecast is for.
-  claim if @stage() is :choosing_sinkhole and @forecasts[@sinkhole] is some(forecast) {
+  claim if @stage() is :choosing_sinkhole and @guide.forecasts[@sinkhole] is some(forecast) {
     every after: Rock {
       if is_dug(@game.rock(), result, after) {
         forecast.gauge == Gauge(after, flow.through(after), @game.spring)
@@ -134,12 +118,12 @@ pub fn App.turn(edit self, turn: Turn) {
     :choosing_spring => {
       spring = Spring.all.get(Int(@game.spring) + turn.columns) else return
       @game = Game(@game.hill, spring)
-      @forecasts = forecasts_in(@game)
+      @guide.update(@game)
     }
     :choosing_sinkhole => @sinkhole = Sinkhole.of(@sinkhole + turn.columns) else @sinkhole
     :racing => {
       @notice = if @game.steer(turn) { "" } else { "No crack leads that way." }
-      @water_route = water_route_in(@game, @water_route)
+      @guide.update(@game)
     }
     :over(_) => {}
   }
@@ -158,8 +142,7 @@ pub fn App.confirm(edit self) {
 
       // allow(slow-guard): it runs once in a round.
       @game.start_round(@sinkhole)
-      @forecasts.clear()
-      @water_route = water_route_in(@game, [])
+      @guide.update(@game)
     }
     :racing | :over(_) => {}
   }
@@ -171,10 +154,10 @@ pub fn App.switch_plan(edit self) {
 
   if @is_choosing_spring { return }
   @game.switch_plan()
-  @forecasts = forecasts_in(@game)
-  @water_route = water_route_in(@game, [])
+  @guide.update(@game)
 }
 
+// The guide stays as it is: a race has no forecasts, and widening doesn't move the water plan.
 pub fn App.dissolve(edit self) {
   @notice.clear()
   @game.dissolve() catch refusal { @notice = explanation(refusal) }
@@ -195,8 +178,7 @@ pub fn App.tick(edit self) {
 
   is_out = @game.race is some(race) and race.player().outlet() is not none
   for _ in 0..(if is_out { fast_forward } else { 1 }) { @game.tick() }
-  @forecasts = forecasts_in(@game)
-  @water_route = water_route_in(@game, @water_route)
+  @guide.update(@game)
 }
 
 pub fn App.ask_to_restart(edit self) {
@@ -213,7 +195,7 @@ pub fn App.agree_to_restart(edit self) {
 pub fn App.cancel_restart(edit self) { @restart = :not_asked }
 
 pub fn App.mark_failed_move(edit self, take reason: Text) {
-  (@move_problem, @failed_moves) = (reason, @failed_moves + 1)
+  (@move_problem, @move_problem_id) = (reason, @move_problem_id + 1)
 }
 
 pub fn App.clear_move_problem(edit self) { @move_problem = none }

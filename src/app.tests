@@ -24,7 +24,9 @@ test "the water plan wins Alder Well, even coming last every time" {
   var app = App.resume(Game(1, :west))
   app.switch_plan()
   while app.stage() is :choosing_sinkhole {
-    app.aim_at(app.forecasts.find_max_by(found => found?.gauge.percent else 0) else panic("five"))
+    app.aim_at(
+      app.guide.forecasts.find_max_by(found => found?.gauge.percent else 0) else panic("five")
+    )
     app.confirm()
     while is_last and app.game.race?.finishers.size != some(2) { app.tick() }
     app.follow_plan()

@@ -31,7 +31,7 @@ pub fn draw(edit frame: Frame, app: App) {
   frame.put_frame(0, 0, picture.draw_hill(layout, game.rock(), game.flow(), game.spring, route))
   draw_sinkholes(edit frame, layout, if is_aiming { app.sinkhole } else { none })
   if is_aiming {
-    draw_forecasts(edit frame, layout, app.forecasts, app.sinkhole)
+    draw_forecasts(edit frame, layout, app.guide.forecasts, app.sinkhole)
     draw_labels(edit frame, route_labels(layout, game.rock(), route, marks))
   }
 

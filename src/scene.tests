@@ -107,6 +107,6 @@ test "between rounds, every sinkhole's forecast and marks can be read on either 
     app.turn(turn)
     expect labels_on(app, (columns, rows)) == app.route().map(at => reading(app, at))
     expect beside_sinkholes(drawn(app, (columns, rows)).lines()[0])
-      == app.forecasts.map(found => found.map(it => "{it.gauge.percent}%") else "×").join(" ")
+      == app.guide.forecasts.map(found => found.map(it => "{it.gauge.percent}%") else "×").join(" ")
   }
 }

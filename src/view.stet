@@ -42,7 +42,7 @@ pub fn show(edit app: App, save_status: SaveStatus) {
   claim if app.restart is :agreed and old app.restart is not :agreed { App.agree_to_restart called }
 
   // Each failure has a timer of its own, which runs whatever else is on the screen.
-  if app.move_problem is not none and ui.after("move {app.failed_moves}", move_problem_time) {
+  if app.move_problem is not none and ui.after("move {app.move_problem_id}", move_problem_time) {
     app.clear_move_problem()
   }
 
@@ -162,7 +162,7 @@ fn plan_summary(app: App) -> List<Text> {
   title = app.game.plan.title
   match app.stage() {
     :choosing_sinkhole => {
-      forecast = app.forecasts[app.sinkhole] else return [title, "No route"]
+      forecast = app.guide.forecasts[app.sinkhole] else return [title, "No route"]
       [title, "Forecast {forecast.gauge.percent}%", forecast.gauge.cave_text()]
     }
     :racing => {
@@ -188,7 +188,7 @@ fn status(app: App) -> List<Run> {
     :choosing_spring => "Which spring will you make run? The middle one is the easiest."
     :choosing_sinkhole =>
       "{last_result(app.game)}You carry {app.game.next_acid()} acid. {advice(app)}"
-    :racing => return race_status(app.game.race else panic("it's racing"), race_prompt(app))
+    :racing => return race_status(app, app.game.race else panic("it's racing"))
     :over(outcome) => verdict(app.game, outcome)
   }
 
@@ -222,8 +222,7 @@ fn advice(app: App) -> Text {
   "Widen a whole route to {cave_width} for a cave."
 }
 
-fn race_prompt(app: App) -> Text {
-  race = app.game.race else return ""
+fn race_prompt(app: App, race: Race) -> Text {
   if not race.player().is_waiting() or not app.notice.is_empty() { return app.notice }
   at = app.cracks_ahead().first() else return "Choose a turn! None reaches your spring."
   arrow = scene.arrow(race.rock.cracks[at].course.turn)
@@ -233,7 +232,7 @@ fn race_prompt(app: App) -> Text {
   }
 }
 
-fn race_status(race: Race, prompt: Str) -> List<Run> {
+fn race_status(app: App, race: Race) -> List<Run> {
   player = race.player()
   acid = "●".repeat(player.acid) + "·".repeat(drop.max_acid - player.acid)
   place: Text = if player.outlet() is some(spring) {
@@ -248,7 +247,7 @@ fn race_status(race: Race, prompt: Str) -> List<Run> {
   [
     Run { text: "Acid {acid}  ", style: palette.own_water.style(bold: true) },
     Run { text: place.pad_end(22), style: chalk.style() },
-    Run { text: prompt.pad_end(42), style: palette.alarm.style() },
+    Run { text: race_prompt(app, race).pad_end(42), style: palette.alarm.style() },
   ]
 }
 
