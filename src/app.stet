@@ -133,8 +133,8 @@ pub fn App.confirm(edit self) {
   match @stage() {
     :choosing_spring => {
       @is_choosing_spring = false
-      if Survey(@game.rock(), @game.spring).best_route() is some(route) {
-        @sinkhole = route.sinkhole
+      if Survey(@game.rock(), @game.spring).best_entrance() is some(entrance) {
+        @sinkhole = entrance.sinkhole
       }
     }
     :choosing_sinkhole => {

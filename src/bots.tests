@@ -17,14 +17,13 @@ fn choose_sinkhole(game: Game, bot: Bot) -> Sinkhole {
   if not bot.has_plan { return game.rounds_played % 5 }
   survey = Survey(game.rock(), game.spring)
   if not survey.has_cave() { return rival.choose_sinkhole(game.rock(), game.spring) }
-  routes = survey.routes()
-  best = routes.max_by(route => {
+  best = survey.entrances().max_by(entrance => {
     var trial = copy game
-    play_round_from(edit trial, bot, route.sinkhole)
+    play_round_from(edit trial, bot, entrance.sinkhole)
     trial.flow().at_spring(game.spring)
   })
 
-  best?.sinkhole else panic("a cave is a route")
+  best?.sinkhole else panic("a cave has an entrance")
 }
 
 pub fn play_round(edit game: Game, bot: Bot) {

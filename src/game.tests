@@ -28,9 +28,11 @@ test "a cave without the water doesn't run" {
 }
 
 test "the water without a cave doesn't run, for the player or a rival" {
-  var settled = even_rock(1)
-  for route in Survey(even_rock(1), :middle).routes() {
-    for at in route.cracks {
+  fresh = even_rock(1)
+  survey = Survey(fresh, :middle)
+  var settled = copy fresh
+  for entrance in survey.entrances() {
+    for at in survey.cracks_from(entrance.sinkhole) {
       while settled.cracks[at].width < 5 { settled.widen(at) }
     }
   }

@@ -10,7 +10,7 @@ pub data Gauge { percent: Int, to_dig: Int? }
 pub fn Gauge.new(rock: Rock, water: Flow, spring: Spring) -> Gauge {
   Gauge {
     percent: percent_shown(water.at_spring(spring)),
-    to_dig: Survey(rock, spring).best_route()?.acid_needed,
+    to_dig: Survey(rock, spring).best_entrance()?.acid_needed,
   }
 }
 

@@ -32,7 +32,7 @@ fn is_fair(rock: Rock) -> Bool {
   water = flow.through(rock)
   Spring.all.all(spring => {
     water.at_spring(spring) >= min_water_per_spring
-      and Survey(rock, spring).routes().size >= min_sinkholes_per_spring
+      and Survey(rock, spring).entrances().size >= min_sinkholes_per_spring
   })
 }
 

@@ -21,7 +21,7 @@ test "each crack is found from its junction" (hill: HillNumber) {
 }
 
 test "most of the rain can reach each spring" (hill: HillNumber, spring: Spring) {
-  expect Survey(fresh_rock(hill), spring).routes().size >= 4
+  expect Survey(fresh_rock(hill), spring).entrances().size >= 4
 }
 
 test "no spring starts far behind" (hill: HillNumber, spring: Spring) {

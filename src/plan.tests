@@ -25,7 +25,7 @@ fn turns_of(rock: Rock, route: [Size]) -> List<Turn> {
   route.map(at => rock.cracks[at].course.turn)
 }
 
-// A slow model of the water plan, from the ticket's words.
+// A slow model of the water plan, from its rules in NOTES.md. It uses none of plan.stet's code.
 data Candidate { route: List<Size>, water: Int, digging: Int, turns: List<Int> }
 
 fn model_routes(rock: Rock, so_far: [Size], here: Junction, spring: Spring) -> List<List<Size>> {

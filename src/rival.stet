@@ -6,8 +6,8 @@ import ./rock { Rock, full_width }
 import ./survey { Survey }
 
 pub fn choose_sinkhole(rock: Rock, goal: Spring) -> Sinkhole {
-  routes = Survey(rock, goal).routes()
-  chosen = routes.min_by(route => (route.acid_needed == 0, route.acid_needed))
+  entrances = Survey(rock, goal).entrances()
+  chosen = entrances.min_by(entrance => (entrance.acid_needed == 0, entrance.acid_needed))
     else panic("a hill has a route to every spring")
   chosen.sinkhole
 }

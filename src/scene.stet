@@ -1,14 +1,14 @@
-// Draws the game over the picture of the hill: sinkholes, springs, drops and the turns ahead.
+// Draws the game over the drawing of the hill: sinkholes, springs, drops and the turns ahead.
 import extra/tui { Frame, Style }
 import ./app { App }
 import ./dots { Point }
+import ./drawing { Layout }
 import ./drop { Drop, crack_length }
 import ./flow { all_rain }
 import ./game { Game }
 import ./gauge { Gauge }
 import ./lattice { Sinkhole, Spring, Turn, sinkhole_count }
 import ./palette { chalk, night }
-import ./picture { Layout }
 import ./plan { Forecast }
 import ./race { Race }
 import ./rock { Course, Rock, cave_width }
@@ -28,7 +28,7 @@ pub fn draw(edit frame: Frame, app: App) {
   layout = Layout(game.hill, frame.columns, max(frame.rows - spring_rows, 0))
   is_aiming = app.stage() is :choosing_sinkhole
   (route, marks) = (app.cracks_ahead(), app.marks())
-  frame.put_frame(0, 0, picture.draw_hill(layout, game.rock(), game.flow(), game.spring, route))
+  frame.put_frame(0, 0, drawing.draw_hill(layout, game.rock(), game.flow(), game.spring, route))
   draw_sinkholes(edit frame, layout, if is_aiming { app.sinkhole } else { none })
   if is_aiming {
     draw_forecasts(edit frame, layout, app.guide.forecasts, app.sinkhole)

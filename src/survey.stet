@@ -2,10 +2,10 @@
 import ./lattice { Junction, Sinkhole, Spring, Turn, junction_count, sinkhole_count }
 import ./rock { Crack, Rock, cave_width, full_width }
 
-pub data Route {
+// A sinkhole from which the spring can be reached. `Survey.cracks_from` gives its best route.
+pub data Entrance {
   sinkhole: Sinkhole,
-  cracks: List<Size>,
-  // How much more acid would make every crack on it a cave passage.
+  // How much more acid would make every crack on that route a cave passage.
   acid_needed: Int,
 }
 
@@ -107,18 +107,20 @@ pub fn Survey.every_way_from(self, junction: Junction) -> List<List<Size>> {
   ways
 }
 
-// Returns the best route from each sinkhole that has one.
-pub fn Survey.routes(self) -> List<Route> {
-  var routes = List<Route>()
+// They're in order from west to east.
+pub fn Survey.entrances(self) -> List<Entrance> {
+  var entrances = List<Entrance>()
   for sinkhole in 0..sinkhole_count {
     way = @ways[sinkhole] else continue
-    routes.push(Route { sinkhole, cracks: @cracks_from(sinkhole), acid_needed: way.acid_needed })
+    entrances.push(Entrance { sinkhole, acid_needed: way.acid_needed })
   }
 
-  routes
+  entrances
 }
 
-pub fn Survey.best_route(self) -> Route? { @routes().min_by(route => route.acid_needed) }
+pub fn Survey.best_entrance(self) -> Entrance? {
+  @entrances().min_by(entrance => entrance.acid_needed)
+}
 
 pub fn Survey.has_cave(self) -> Bool {
   claim result == cave_reaches(@rock, @spring)

@@ -22,8 +22,8 @@ test "no way down needs less acid than the route" (
   sinkhole: Sinkhole,
 ) {
   worn = worn_rock(hill, widths)
-  routes = Survey(worn, spring).routes()
-  expect routes.first_where(route => route.sinkhole == sinkhole)?.acid_needed
+  entrances = Survey(worn, spring).entrances()
+  expect entrances.first_where(entrance => entrance.sinkhole == sinkhole)?.acid_needed
     == least_acid(worn, sinkhole, spring)
 }
 
@@ -33,15 +33,17 @@ test "a route is unbroken from its sinkhole to the spring" (
   spring: Spring,
 ) {
   worn = worn_rock(hill, widths)
-  for route in Survey(worn, spring).routes() {
-    var here: Junction = route.sinkhole
-    for at in route.cracks {
+  survey = Survey(worn, spring)
+  for entrance in survey.entrances() {
+    route = survey.cracks_from(entrance.sinkhole)
+    var here: Junction = entrance.sinkhole
+    for at in route {
       expect worn.cracks[at].course.from == here
       here = worn.cracks[at].course.to
     }
 
     expect here == spring.junction
-    expect (route.acid_needed == 0) == route.cracks.all(at => worn.cracks[at].width >= 6)
+    expect (entrance.acid_needed == 0) == route.all(at => worn.cracks[at].width >= 6)
   }
 }
 
@@ -53,7 +55,7 @@ test "there's a cave just when the best route needs no acid" (
 ) {
   worn = worn_rock(hill, widths)
   survey = Survey(worn, spring)
-  expect survey.has_cave() == (survey.best_route()?.acid_needed == 0)
+  expect survey.has_cave() == (survey.best_entrance()?.acid_needed == 0)
 }
 
 test "there's no cave until the last tight place is opened" {

@@ -10,14 +10,14 @@ import ./race { Race }
 import ./rock { cave_width }
 import ./save_status { SaveStatus }
 import ./scene
-import ./survey { Survey }
+import ./survey { Entrance, Survey }
 
 const tick = 50ms
 const notice_time = 1s
 const move_problem_time = 5s
 const min_columns = 80
 const min_rows = 24
-const keepsake_size = (100, 30)
+const picture_size = (100, 30)
 const answer_keys = "y yes   n no   q quit"
 
 // It has to fit in a window of 80 by 24.
@@ -210,7 +210,7 @@ fn advice(app: App) -> Text {
   has_route = survey.leads_to_spring(app.sinkhole)
   if app.game.plan is :cave and survey.has_cave() {
     if not has_route { return "No route from here. Tab shows where water is." }
-    if survey.routes().any(route => route.sinkhole == app.sinkhole and route.acid_needed == 0) {
+    if survey.entrances().has(Entrance { sinkhole: app.sinkhole, acid_needed: 0 }) {
       return "This route is a cave. Tab shows where water is."
     }
 
@@ -251,9 +251,9 @@ fn race_status(app: App, race: Race) -> List<Run> {
   ]
 }
 
-// Returns a picture of a finished game, as plain text to keep.
-pub fn keepsake(app: App, outcome: Outcome) -> Text {
-  var frame = tui.Frame.new(keepsake_size)
+// Returns the picture of a finished game, which is saved beside it as plain text.
+pub fn final_picture(app: App, outcome: Outcome) -> Text {
+  var frame = tui.Frame.new(picture_size)
   scene.draw(edit frame, app)
   "Hill {app.game.hill}. {verdict(app.game, outcome)}\n\n{frame.text().trim_end()}\n"
 }

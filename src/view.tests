@@ -136,7 +136,7 @@ test "each spring shows its own water, as the round began" {
   expect percentages(screen.text()) == expected
 }
 
-fn picture_of(rock: Rock) -> Text { keepsake(App.resume(game_in(rock)), :rains_ended) }
+fn picture_of(rock: Rock) -> Text { final_picture(App.resume(game_in(rock)), :rains_ended) }
 
 test "in the kept picture, each unit of a crack's width adds to it" {
   var rock = worn_rock(1, [1])
@@ -307,7 +307,7 @@ test "hill 1's springs start with these numbers" {
 fn expect_true_gauges(edit screen: Screen) {
   game = screen.app.game
   expect gauges(screen.text()) == Spring.all.map(spring => {
-    acid = Survey(game.rock(), spring).routes().map(route => route.acid_needed).min()
+    acid = Survey(game.rock(), spring).entrances().map(entrance => entrance.acid_needed).min()
       else panic("a hill has a route to every spring")
     cave: Text = if acid == 0 { "cave open" } else { "{acid} to dig" }
     "{(game.flow().at_spring(spring) + 99) / 100}% · {cave}"
@@ -438,8 +438,8 @@ test "a sinkhole with no route has no forecast and no marks" {
 
 test "a forecast says when the cave would be open" {
   var game = Game(1, :west)
-  while Survey(game.rock(), :west).best_route() is some(route)
-      and route.acid_needed > game.next_acid() {
+  while Survey(game.rock(), :west).best_entrance() is some(entrance)
+      and entrance.acid_needed > game.next_acid() {
     bots.play_round(edit game, :quick)
   }
 

@@ -65,7 +65,7 @@ fn save_with_picture(saves: Saves, slot: Slot, game: Game, edit ledger: Ledger) 
 
   // The picture comes second, since a finished game can draw it again after a crash.
   if game.outcome() is some(outcome) {
-    saves.save_picture(slot, view.keepsake(App.resume(game), outcome), edit ledger)
+    saves.save_picture(slot, view.final_picture(App.resume(game), outcome), edit ledger)
   }
 }
 

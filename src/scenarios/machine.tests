@@ -4,9 +4,9 @@ import io
 import json
 import extra/tui
 import server/scenarios { HostProcess, read_file, start_command, write_file }
+import ../drawing { Layout, draw_hill }
 import ../flow
 import ../game { Game }
-import ../picture { Layout, draw_hill }
 import ../rock { Rock }
 import ../samples { first_round_keys }
 

@@ -10,13 +10,13 @@ import ./lattice { Junction, Spring, junction_count, last_level }
 import ./palette { Tint }
 import ./rock { Course, Rock, Width, cave_width, full_width }
 
-// How many of the lattice's columns fit across the picture.
+// How many of the lattice's columns fit across the drawing.
 const columns_across = 17.0
 
 // The surface, as columns and levels of the lattice, from the summit to one side.
 const skyline = [(0.0, 0.0), (4.6, 0.0), (5.8, 0.6), (7.6, 2.3), (8.5, 3.9)]
 
-// Where a hill's junctions fall in a picture of some size.
+// Where a hill's junctions fall in a drawing of some size.
 pub type Layout { pub readonly columns: Size, pub readonly rows: Size, points: List<Point> }
 
 pub fn Layout.new(hill: HillNumber, columns: Size, rows: Size) -> Layout {
@@ -54,13 +54,12 @@ pub fn Layout.along(self, course: Course, part: F64) -> Point {
 // It's 1 in a terminal of 80 by 24.
 fn Layout.scale(self) -> F64 { min(F64(@columns) / 80.0, F64(@rows) / 19.0) }
 
-// The cracks in `marked` are drawn in white.
 pub fn draw_hill(
   layout: Layout,
   rock: Rock,
   water: Flow,
   chosen: Spring,
-  marked: [Size] = [],
+  white_route: [Size] = [],
 ) -> Frame {
   var surface = Dots(layout.columns, layout.rows)
   draw_grass(edit surface, layout)
@@ -69,12 +68,12 @@ pub fn draw_hill(
   // Where cracks share a cell, the one that matters most is drawn last.
   order = List
     .filled_by(rock.cracks.size, at => Size(at))
-    .sorted_by(at => (marked.has(at), rock.cracks[at].width, water.streams[at].water))
+    .sorted_by(at => (white_route.has(at), rock.cracks[at].width, water.streams[at].water))
   for at in order {
     crack = rock.cracks[at]
     wet = palette.dry_crack.toward(tints[crack.course.to], wetness(water.streams[at].water))
     ink = Ink {
-      tint: if marked.has(at) { palette.chalk } else { wet },
+      tint: if white_route.has(at) { palette.chalk } else { wet },
       background: if crack.width >= cave_width { palette.cave_dark } else { none },
     }
 
